@@ -1,0 +1,126 @@
+// A pairing heap of priorities, ordered by priority and then by arrival.
+//
+// The heap is one tree, in which no node comes before its parent. Its nodes fill a list with no
+// gaps, and link to each other by position. A new node goes at the end of the list, and removing a
+// node moves the last one into its place. A Map treats its entries in the same way, so a Map that's
+// changed in step with the heap has each entry at the same position as its node.
+
+// Stands for a link to no node. It's never a position, since a Map has at most 2^32 - 1 entries.
+const nowhere: u32 = 0xffff_ffff
+
+type Node<P: Ordered + Owned> {
+  priority: P,
+  arrival: Int,
+  child: u32 = nowhere,  // The first child. The others follow it by `next`.
+  next: u32 = nowhere,
+  previous: u32 = nowhere,  // The sibling before this node, or the parent of a first child.
+}
+
+pub type PairingHeap<P: Ordered + Owned> { nodes: List<Node<P>>, root: u32, next_arrival: Int }
+
+pub fn PairingHeap.new() -> PairingHeap<P> {
+  PairingHeap { nodes: [], root: nowhere, next_arrival: 0 }
+}
+
+// Returns the position of the node that comes before all the others.
+pub fn PairingHeap.first(self) -> u32? {
+  if @root == nowhere { none } else { @root }
+}
+
+pub fn PairingHeap.priority_at(self, at: u32) -> read P { @nodes[at].priority }
+
+// Adds a node at the end of the list, as the latest arrival.
+pub fn PairingHeap.push(edit self, take priority: P) {
+  require @nodes.size < nowhere
+
+  at = u32(@nodes.size)
+  @nodes.push(Node { priority, arrival: @next_arrival })
+  @next_arrival += 1
+  @root = meld(edit @nodes, @root, at)
+}
+
+// Removes the first node and returns its priority. The list's last node moves into its place.
+pub fn PairingHeap.remove_first(edit self) -> P {
+  at = @root
+  @root = merge_children(edit @nodes, at)
+
+  last = u32(@nodes.size - 1)
+  if at != last {
+    redirect_links(edit @nodes, last, at)
+    if @root == last { @root = at }
+  }
+
+  node = @nodes.swap_remove(at)
+  take node.priority
+}
+
+fn Node.comes_before(self, other: Node<P>) -> Bool {
+  @priority < other.priority or (@priority == other.priority and @arrival < other.arrival)
+}
+
+// Joins two trees, either of which may be `nowhere`, and returns the root of the result.
+fn meld<P: Ordered + Owned>(edit nodes: [Node<P>], a: u32, b: u32) -> u32 {
+  if a == nowhere { b } else if b == nowhere { a } else { link(edit nodes, a, b) }
+}
+
+// Makes the later of two roots the first child of the earlier, and returns the earlier. That one
+// keeps its `next` and `previous`, whatever they were.
+fn link<P: Ordered + Owned>(edit nodes: [Node<P>], a: u32, b: u32) -> u32 {
+  (parent, child) = if nodes[a].comes_before(nodes[b]) { (a, b) } else { (b, a) }
+  sibling = nodes[parent].child
+  nodes[parent].child = child
+  nodes[child].previous = parent
+  nodes[child].next = sibling
+  if sibling != nowhere { nodes[sibling].previous = child }
+  parent
+}
+
+// Takes all of a node's children from it and joins them into one tree. Returns that tree's root, or
+// `nowhere` if there were no children.
+//
+// The amortised logarithmic time depends on both passes and on their directions. They're loops
+// because a node can have every other node as a child.
+fn merge_children<P: Ordered + Owned>(edit nodes: [Node<P>], parent: u32) -> u32 {
+  var unpaired = replace(edit nodes[parent].child, nowhere)
+  if unpaired == nowhere { return nowhere }
+
+  // From first to last, link the children in pairs. Stack the pairs up by their `next` links.
+  var stack = nowhere
+  while unpaired != nowhere {
+    var pair = unpaired
+    partner = nodes[pair].next
+    if partner == nowhere {
+      unpaired = nowhere
+    } else {
+      unpaired = nodes[partner].next
+      pair = link(edit nodes, pair, partner)
+    }
+
+    nodes[pair].next = stack
+    stack = pair
+  }
+
+  // From last to first, link each pair to the tree of those after it.
+  var root = stack
+  stack = nodes[root].next
+  while stack != nowhere {
+    pair = stack
+    stack = nodes[pair].next
+    root = link(edit nodes, root, pair)
+  }
+
+  nodes[root].next = nowhere
+  nodes[root].previous = nowhere
+  root
+}
+
+// Points every link to the node at `source` to `target`, where that node is about to move.
+fn redirect_links<P: Ordered + Owned>(edit nodes: [Node<P>], source: u32, target: u32) {
+  Node { child, next, previous, .. } = nodes[source]
+  if child != nowhere { nodes[child].previous = target }
+  if next != nowhere { nodes[next].previous = target }
+  if previous != nowhere {
+    edit before = nodes[previous]
+    if before.child == source { before.child = target } else { before.next = target }
+  }
+}
