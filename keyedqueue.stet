@@ -2,3 +2,70 @@
 // leaves first, and ties leave in the order that they arrived.
 
 pub module
+
+import ./pairing_heap { PairingHeap }
+
+// An entry that has left the queue.
+pub data Entry<K, P, V> { key: K, priority: P, payload: V }
+
+// An entry that's still in the queue. It borrows from the queue, so nothing is copied.
+pub data EntryView<K, P, V> { key: read K, priority: read P, payload: read V }
+
+// Why a call was refused. A refused call changes nothing.
+pub type Refusal = duplicate_key | unordered_priority
+
+Refusal is Shown {
+  fn text(self) -> Text {
+    match self {
+      :duplicate_key => "the key is already in the queue"
+      :unordered_priority => "the priority can't be ordered, since it is or contains NaN"
+    }
+  }
+}
+
+// A queue with keys of type K, priorities of type P and payloads of type V.
+pub type KeyedQueue<K: Key + Copy + Owned, P: Ordered + Owned, V: Owned> {
+  // An entry has the same position in both of these, so neither has to store links to the other.
+  payloads: Map<K, V>,
+  heap: PairingHeap<P>,
+}
+
+pub fn KeyedQueue.new() -> KeyedQueue<K, P, V> {
+  KeyedQueue { payloads: Map(), heap: PairingHeap.new() }
+}
+
+pub fn KeyedQueue.size(self) -> Size { @payloads.size }
+
+pub fn KeyedQueue.is_empty(self) -> Bool { @payloads.is_empty() }
+
+// Returns the entry that's next to leave, in constant time.
+pub fn KeyedQueue.peek(self) -> EntryView<K, P, V>? { @view_at(try @heap.first()) }
+
+// Adds an entry behind all those with the same priority, in amortised constant time.
+pub fn KeyedQueue.add(edit self, key: K, take priority: P, take payload: V) fails Refusal {
+  if not can_be_ordered(priority) { fail :unordered_priority }
+
+  // One lookup both finds a duplicate and adds a new key, which goes at the end.
+  end = @payloads.size
+  if @payloads.position_or_insert(key, payload) != end { fail :duplicate_key }
+  @heap.push(priority)
+}
+
+// Takes the first entry out of the queue, in amortised logarithmic time.
+pub fn KeyedQueue.pop(edit self) -> Entry<K, P, V>? {
+  key = copy @payloads.key_at(try @heap.first())
+  payload = @payloads.swap_remove(key) else panic("a key that was just read is in the map")
+  Entry { key, priority: @heap.remove_first(), payload }
+}
+
+fn KeyedQueue.view_at(self, at: u32) -> EntryView<K, P, V> {
+  EntryView {
+    key: @payloads.key_at(at),
+    priority: @heap.priority_at(at),
+    payload: @payloads.value_at(at),
+  }
+}
+
+// A NaN is neither before nor after anything, so in the heap it would put other entries out of
+// order too. It's the only ordered value that doesn't equal itself.
+fn can_be_ordered<P: Ordered>(priority: P) -> Bool { priority == priority }

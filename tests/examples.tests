@@ -1,0 +1,75 @@
+// Each rule on a small example, using only what a user of the package can see.
+import keyedqueue { Entry, KeyedQueue }
+
+fn queue_of(entries: [(Str, Int)]) -> KeyedQueue<Text, Int, Text> {
+  var queue = KeyedQueue<Text, Int, Text>.new()
+  for (key, priority) in entries { queue.add(key, priority, "{key}'s payload") }
+  queue
+}
+
+fn leaving_order<P: Ordered + Owned, V: Owned>(take queue: KeyedQueue<Text, P, V>) -> Text {
+  var rest = queue, keys = List<Text>()
+  while rest.pop() is some(entry) { keys.push(entry.key) }
+  keys.join(" ")
+}
+
+test "an empty queue has nothing to peek at or take" {
+  var queue = queue_of([])
+  expect queue.is_empty() and queue.size() == 0
+  expect queue.peek() is none and queue.pop() is none
+}
+
+test "entries leave by priority, and ties by arrival" {
+  expect leaving_order(queue_of([("d", 2), ("c", 1), ("b", 2), ("a", 1)])) == "c a d b"
+}
+
+test "peek shows the entry that pop then takes" {
+  var queue = queue_of([("a", 2), ("b", 1)])
+  first = try queue.peek()
+  expect first.key == "b" and first.priority == 1 and first.payload == "b's payload"
+  expect queue.size() == 2
+  expect queue.pop() == Entry<Text, Int, Text> { key: "b", priority: 1, payload: "b's payload" }
+  expect queue.size() == 1
+}
+
+test "a key that's already there is refused, and keeps its priority, payload and arrival" {
+  var queue = queue_of([("a", 1), ("b", 1)])
+  expect queue.add("a", 0, "other") fails :duplicate_key
+  expect queue.add("b", 0, "other") fails :duplicate_key
+  expect queue.pop() == Entry<Text, Int, Text> { key: "a", priority: 1, payload: "a's payload" }
+  expect leaving_order(queue) == "b"
+}
+
+test "the lowest and highest Ints are priorities like any other" {
+  queue = queue_of([("a", Int.max_value()), ("b", 0), ("c", Int.min_value())])
+  expect leaving_order(queue) == "c b a"
+}
+
+test "infinite priorities are ordered, and the two zeros tie" {
+  var queue = KeyedQueue<Text, F64, ()>.new()
+  queue.add("a", F64.infinity(), ())
+  queue.add("b", 0.0, ())
+  queue.add("c", -0.0, ())
+  queue.add("d", -F64.infinity(), ())
+  expect leaving_order(queue) == "d b c a"
+}
+
+test "NaN is refused, even inside a tuple" {
+  var queue = KeyedQueue<Text, (Int, F64), ()>.new()
+  expect queue.add("a", (1, 0.0 / 0.0), ()) fails :unordered_priority
+  expect queue.is_empty()
+}
+
+data Urgency { level: Int, ward: Text }
+Urgency is Ordered
+
+unique type Ticket { number: Int }
+
+test "a priority can be a record, and a payload needn't be copyable" {
+  var queue = KeyedQueue<(Int, Text), Urgency, Ticket>.new()
+  queue.add((1, "a"), Urgency { level: 1, ward: "west" }, Ticket { number: 7 })
+  queue.add((1, "b"), Urgency { level: 1, ward: "east" }, Ticket { number: 8 })
+  expect (try queue.peek()).payload.number == 8
+  expect (try queue.pop()).payload.number == 8
+  expect (try queue.pop()).payload.number == 7
+}

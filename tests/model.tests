@@ -1,0 +1,83 @@
+// Compares the queue with a plain list, which is written from SPEC.md's words alone.
+import keyedqueue { Entry, EntryView, KeyedQueue, Refusal }
+import random
+
+type Queue = KeyedQueue<Int, Int, Int>
+type Item = Entry<Int, Int, Int>
+
+// The entries in the order that they arrived.
+type Model { items: List<Item> = [] }
+
+fn Model.position(self, key: Int) -> Int? { @items.find_where(item => item.key == key) }
+
+// The sort is stable, so ties stay in arrival order.
+fn Model.sorted(self) -> List<Item> { @items.sorted_by(item => item.priority) }
+
+fn Model.add(edit self, item: Item) -> Refusal? {
+  if @position(item.key) is not none { return :duplicate_key }
+  @items.push(item)
+  none
+}
+
+fn Model.remove(edit self, key: Int) -> Item? { @items.remove(try @position(key)) }
+
+fn Model.pop(edit self) -> Item? { @remove((try @sorted().first()).key) }
+
+fn item_of(view: EntryView<Int, Int, Int>) -> Item {
+  Entry { key: view.key, priority: view.priority, payload: view.payload }
+}
+
+fn refusal_of(call: fn() fails Refusal) -> Refusal? {
+  call() catch refusal { return refusal }
+  none
+}
+
+// The numbers are a key and a priority.
+type Step<N> = add(N, N) | pop
+
+// Takes each step in both, and then empties the queue. A payload is the number of its step.
+fn agrees_with_model(steps: [Step<Int>]) {
+  var queue = Queue.new(), model = Model {}
+  for payload, step in steps {
+    match step {
+      :add(key, priority) => {
+        refusal = refusal_of(() => queue.add(key, priority, payload))
+        expect refusal == model.add(Entry { key, priority, payload })
+      }
+      :pop => expect queue.pop() == model.pop()
+    }
+
+    expect queue.size() == model.items.size and queue.is_empty() == model.items.is_empty()
+    expect queue.peek().map(item_of) == model.sorted().first()
+  }
+
+  for item in model.sorted() { expect queue.pop() == item }
+  expect queue.pop() is none
+}
+
+// With so few numbers, steps often share a key or a priority.
+type Small = Int where 0 <= it <= 5
+
+fn widened(step: Step<Small>) -> Step<Int> {
+  match step {
+    :add(key, priority) => :add(key, priority)
+    :pop => :pop
+  }
+}
+
+test "short runs agree with a sorted list" (steps: List<Step<Small>>) {
+  agrees_with_model(steps.map(widened))
+}
+
+fn random_step(edit rng: random.Rng, keys: Int, priorities: Int) -> Step<Int> {
+  key = rng.below(keys)
+  priority = rng.below(priorities)
+  if rng.below(4) == 0 { :pop } else { :add(key, priority) }
+}
+
+// Generated lists are too short to grow a deep tree.
+test "long runs agree with a sorted list" (seed: u32, has_many_ties: Bool) {
+  var rng = random.new(seed)
+  priorities = if has_many_ties { 3 } else { 1000 }
+  agrees_with_model(List.filled_by(600, _ => random_step(edit rng, 100, priorities)))
+}
