@@ -38,6 +38,15 @@ pub fn KeyedQueue.size(self) -> Size { @payloads.size }
 
 pub fn KeyedQueue.is_empty(self) -> Bool { @payloads.is_empty() }
 
+pub fn KeyedQueue.has(self, key: K) -> Bool { @payloads.has(key) }
+
+// Returns a key's entry, or none if the key isn't in the queue.
+pub fn KeyedQueue.get(self, key: K) -> EntryView<K, P, V>? {
+  from self
+
+  @view_at(try @position(key))
+}
+
 // Returns the entry that's next to leave, in constant time.
 pub fn KeyedQueue.peek(self) -> EntryView<K, P, V>? { @view_at(try @heap.first()) }
 
@@ -52,10 +61,18 @@ pub fn KeyedQueue.add(edit self, key: K, take priority: P, take payload: V) fail
 }
 
 // Takes the first entry out of the queue, in amortised logarithmic time.
-pub fn KeyedQueue.pop(edit self) -> Entry<K, P, V>? {
-  key = copy @payloads.key_at(try @heap.first())
+pub fn KeyedQueue.pop(edit self) -> Entry<K, P, V>? { @remove_at(try @heap.first()) }
+
+// Takes a key's entry out of the queue, in amortised logarithmic time. Returns none if the key
+// isn't in the queue.
+pub fn KeyedQueue.cancel(edit self, key: K) -> Entry<K, P, V>? { @remove_at(try @position(key)) }
+
+fn KeyedQueue.position(self, key: K) -> u32? { u32(try @payloads.position(key)) }
+
+fn KeyedQueue.remove_at(edit self, at: u32) -> Entry<K, P, V> {
+  key = copy @payloads.key_at(at)
   payload = @payloads.swap_remove(key) else panic("a key that was just read is in the map")
-  Entry { key, priority: @heap.remove_first(), payload }
+  Entry { key, priority: @heap.remove(at), payload }
 }
 
 fn KeyedQueue.view_at(self, at: u32) -> EntryView<K, P, V> {

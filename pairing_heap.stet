@@ -39,10 +39,15 @@ pub fn PairingHeap.push(edit self, take priority: P) {
   @root = meld(edit @nodes, @root, at)
 }
 
-// Removes the first node and returns its priority. The list's last node moves into its place.
-pub fn PairingHeap.remove_first(edit self) -> P {
-  at = @root
-  @root = merge_children(edit @nodes, at)
+// Removes a node and returns its priority. The list's last node moves into its place.
+pub fn PairingHeap.remove(edit self, at: u32) -> P {
+  children = merge_children(edit @nodes, at)
+  if at == @root {
+    @root = children
+  } else {
+    cut(edit @nodes, at)
+    @root = meld(edit @nodes, @root, children)
+  }
 
   last = u32(@nodes.size - 1)
   if at != last {
@@ -56,6 +61,11 @@ pub fn PairingHeap.remove_first(edit self) -> P {
 
 fn Node.comes_before(self, other: Node<P>) -> Bool {
   @priority < other.priority or (@priority == other.priority and @arrival < other.arrival)
+}
+
+// Changes whichever of `child` and `next` leads to `source`.
+fn Node.replace_link(edit self, source: u32, target: u32) {
+  if @child == source { @child = target } else { @next = target }
 }
 
 // Joins two trees, either of which may be `nowhere`, and returns the root of the result.
@@ -73,6 +83,14 @@ fn link<P: Ordered + Owned>(edit nodes: [Node<P>], a: u32, b: u32) -> u32 {
   nodes[child].next = sibling
   if sibling != nowhere { nodes[sibling].previous = child }
   parent
+}
+
+// Takes a node that isn't a root away from its parent and siblings. It keeps its children.
+fn cut<P: Ordered + Owned>(edit nodes: [Node<P>], at: u32) {
+  previous = replace(edit nodes[at].previous, nowhere)
+  next = replace(edit nodes[at].next, nowhere)
+  nodes[previous].replace_link(at, next)
+  if next != nowhere { nodes[next].previous = previous }
 }
 
 // Takes all of a node's children from it and joins them into one tree. Returns that tree's root, or
@@ -119,8 +137,5 @@ fn redirect_links<P: Ordered + Owned>(edit nodes: [Node<P>], source: u32, target
   Node { child, next, previous, .. } = nodes[source]
   if child != nowhere { nodes[child].previous = target }
   if next != nowhere { nodes[next].previous = target }
-  if previous != nowhere {
-    edit before = nodes[previous]
-    if before.child == source { before.child = target } else { before.next = target }
-  }
+  if previous != nowhere { nodes[previous].replace_link(source, target) }
 }

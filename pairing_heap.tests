@@ -35,7 +35,9 @@ fn rank(node: Node<Int>) -> (Int, Int) { (node.priority, node.arrival) }
 
 // With so few priorities, many nodes tie.
 type Priority = Int where 0 <= it <= 5
-type Step = push(Priority) | remove_first
+
+// A u8 picks one of the nodes.
+type Step = push(Priority) | remove_first | remove(u8)
 
 test "every step leaves one ordered tree, with each node where a Map would have it" (
   start: List<Priority>,
@@ -50,7 +52,11 @@ test "every step leaves one ordered tree, with each node where a Map would have 
       }
       :remove_first => if heap.first() is some(at) {
         expect ranks[at] == ranks.min()
-        expect heap.remove_first() == ranks.swap_remove(at).0
+        expect heap.remove(at) == ranks.swap_remove(at).0
+      }
+      :remove(pick) => if not ranks.is_empty() {
+        at = u32(Int(pick) % ranks.size)
+        expect heap.remove(at) == ranks.swap_remove(at).0
       }
     }
 

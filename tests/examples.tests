@@ -40,6 +40,29 @@ test "a key that's already there is refused, and keeps its priority, payload and
   expect leaving_order(queue) == "b"
 }
 
+test "an entry can be looked up by its key until it leaves" {
+  var queue = queue_of([("a", 1), ("b", 2)])
+  found = try queue.get("b")
+  expect found.key == "b" and found.priority == 2 and found.payload == "b's payload"
+  _ = queue.pop()
+  expect queue.has("b") and not queue.has("a") and queue.get("a") is none
+}
+
+test "cancelling returns the entry once, and leaves the others in order" {
+  var queue = queue_of([("a", 1), ("b", 2), ("c", 3)])
+  expect queue.cancel("b")
+    == Entry<Text, Int, Text> { key: "b", priority: 2, payload: "b's payload" }
+  expect queue.cancel("b") is none
+  expect leaving_order(queue) == "a c"
+}
+
+test "cancelling and adding again is a new arrival" {
+  var queue = queue_of([("a", 1), ("b", 1), ("c", 1)])
+  entry = try queue.cancel("a")
+  queue.add(entry.key, entry.priority, entry.payload)
+  expect leaving_order(queue) == "b c a"
+}
+
 test "the lowest and highest Ints are priorities like any other" {
   queue = queue_of([("a", Int.max_value()), ("b", 0), ("c", Int.min_value())])
   expect leaving_order(queue) == "c b a"

@@ -33,7 +33,7 @@ fn refusal_of(call: fn() fails Refusal) -> Refusal? {
 }
 
 // The numbers are a key and a priority.
-type Step<N> = add(N, N) | pop
+type Step<N> = add(N, N) | pop | cancel(N) | get(N)
 
 // Takes each step in both, and then empties the queue. A payload is the number of its step.
 fn agrees_with_model(steps: [Step<Int>]) {
@@ -45,6 +45,12 @@ fn agrees_with_model(steps: [Step<Int>]) {
         expect refusal == model.add(Entry { key, priority, payload })
       }
       :pop => expect queue.pop() == model.pop()
+      :cancel(key) => expect queue.cancel(key) == model.remove(key)
+      :get(key) => {
+        expected = model.position(key).map(at => model.items[at])
+        expect queue.get(key).map(item_of) == expected
+        expect queue.has(key) == (expected is not none)
+      }
     }
 
     expect queue.size() == model.items.size and queue.is_empty() == model.items.is_empty()
@@ -62,6 +68,8 @@ fn widened(step: Step<Small>) -> Step<Int> {
   match step {
     :add(key, priority) => :add(key, priority)
     :pop => :pop
+    :cancel(key) => :cancel(key)
+    :get(key) => :get(key)
   }
 }
 
@@ -72,7 +80,12 @@ test "short runs agree with a sorted list" (steps: List<Step<Small>>) {
 fn random_step(edit rng: random.Rng, keys: Int, priorities: Int) -> Step<Int> {
   key = rng.below(keys)
   priority = rng.below(priorities)
-  if rng.below(4) == 0 { :pop } else { :add(key, priority) }
+  match rng.below(8) {
+    0 => :pop
+    1 => :cancel(key)
+    2 => :get(key)
+    else => :add(key, priority)
+  }
 }
 
 // Generated lists are too short to grow a deep tree.
