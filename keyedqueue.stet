@@ -12,12 +12,13 @@ pub data Entry<K, P, V> { key: K, priority: P, payload: V }
 pub data EntryView<K, P, V> { key: read K, priority: read P, payload: read V }
 
 // Why a call was refused. A refused call changes nothing.
-pub type Refusal = duplicate_key | unordered_priority
+pub type Refusal = duplicate_key | unknown_key | unordered_priority
 
 Refusal is Shown {
   fn text(self) -> Text {
     match self {
       :duplicate_key => "the key is already in the queue"
+      :unknown_key => "the key isn't in the queue"
       :unordered_priority => "the priority can't be ordered, since it is or contains NaN"
     }
   }
@@ -58,6 +59,15 @@ pub fn KeyedQueue.add(edit self, key: K, take priority: P, take payload: V) fail
   end = @payloads.size
   if @payloads.position_or_insert(key, payload) != end { fail :duplicate_key }
   @heap.push(priority)
+}
+
+// Raises or lowers a key's priority, in amortised logarithmic time. The entry keeps its arrival, so
+// among those with its new priority it leaves before any that were added after it.
+pub fn KeyedQueue.reprioritise(edit self, key: K, take priority: P) fails Refusal {
+  if not can_be_ordered(priority) { fail :unordered_priority }
+
+  at = @position(key) else fail :unknown_key
+  @heap.set_priority(at, priority)
 }
 
 // Takes the first entry out of the queue, in amortised logarithmic time.

@@ -39,6 +39,20 @@ pub fn PairingHeap.push(edit self, take priority: P) {
   @root = meld(edit @nodes, @root, at)
 }
 
+// Changes a node's priority. It keeps its arrival and its position.
+pub fn PairingHeap.set_priority(edit self, at: u32, take priority: P) {
+  previous = replace(edit @nodes[at].priority, priority)
+  if previous < @nodes[at].priority {
+    // The node still comes after its parent, but may no longer come before its children.
+    children = merge_children(edit @nodes, at)
+    @root = meld(edit @nodes, @root, children)
+  } else if @nodes[at].priority < previous and at != @root {
+    // The node still comes before its children, but may no longer come after its parent.
+    cut(edit @nodes, at)
+    @root = link(edit @nodes, @root, at)
+  }
+}
+
 // Removes a node and returns its priority. The list's last node moves into its place.
 pub fn PairingHeap.remove(edit self, at: u32) -> P {
   children = merge_children(edit @nodes, at)

@@ -37,7 +37,7 @@ fn rank(node: Node<Int>) -> (Int, Int) { (node.priority, node.arrival) }
 type Priority = Int where 0 <= it <= 5
 
 // A u8 picks one of the nodes.
-type Step = push(Priority) | remove_first | remove(u8)
+type Step = push(Priority) | remove_first | remove(u8) | set_priority(u8, Priority)
 
 test "every step leaves one ordered tree, with each node where a Map would have it" (
   start: List<Priority>,
@@ -57,6 +57,11 @@ test "every step leaves one ordered tree, with each node where a Map would have 
       :remove(pick) => if not ranks.is_empty() {
         at = u32(Int(pick) % ranks.size)
         expect heap.remove(at) == ranks.swap_remove(at).0
+      }
+      :set_priority(pick, priority) => if not ranks.is_empty() {
+        at = u32(Int(pick) % ranks.size)
+        heap.set_priority(at, priority)
+        ranks[at].0 = priority
       }
     }
 

@@ -63,6 +63,33 @@ test "cancelling and adding again is a new arrival" {
   expect leaving_order(queue) == "b c a"
 }
 
+test "an entry that becomes more urgent keeps its arrival" {
+  var queue = queue_of([("a", 1), ("b", 9), ("c", 1)])
+  queue.reprioritise("b", 1)
+  expect leaving_order(queue) == "a b c"
+}
+
+test "an entry that becomes less urgent keeps its arrival" {
+  var queue = queue_of([("a", 9), ("b", 1), ("c", 9)])
+  queue.reprioritise("b", 9)
+  expect leaving_order(queue) == "a b c"
+}
+
+test "an entry that's moved away and back has its old place" {
+  var queue = queue_of([("a", 5), ("b", 5), ("c", 5)])
+  key = each("a", "b", "c")
+  queue.reprioritise(key, each(0, 5, 9))
+  queue.reprioritise(key, 5)
+  expect leaving_order(queue) == "a b c"
+}
+
+test "a key that isn't there can't be reprioritised" {
+  var queue = queue_of([("a", 1), ("b", 2)])
+  _ = queue.pop()
+  expect queue.reprioritise("a", 0) fails :unknown_key
+  expect leaving_order(queue) == "b"
+}
+
 test "the lowest and highest Ints are priorities like any other" {
   queue = queue_of([("a", Int.max_value()), ("b", 0), ("c", Int.min_value())])
   expect leaving_order(queue) == "c b a"
@@ -81,6 +108,10 @@ test "NaN is refused, even inside a tuple" {
   var queue = KeyedQueue<Text, (Int, F64), ()>.new()
   expect queue.add("a", (1, 0.0 / 0.0), ()) fails :unordered_priority
   expect queue.is_empty()
+
+  queue.add("a", (1, 2.5), ())
+  expect queue.reprioritise("a", (1, 0.0 / 0.0)) fails :unordered_priority
+  expect (try queue.pop()).priority == (1, 2.5)
 }
 
 data Urgency { level: Int, ward: Text }

@@ -19,6 +19,12 @@ fn Model.add(edit self, item: Item) -> Refusal? {
   none
 }
 
+fn Model.reprioritise(edit self, key: Int, priority: Int) -> Refusal? {
+  at = @position(key) else return :unknown_key
+  @items[at].priority = priority
+  none
+}
+
 fn Model.remove(edit self, key: Int) -> Item? { @items.remove(try @position(key)) }
 
 fn Model.pop(edit self) -> Item? { @remove((try @sorted().first()).key) }
@@ -33,7 +39,7 @@ fn refusal_of(call: fn() fails Refusal) -> Refusal? {
 }
 
 // The numbers are a key and a priority.
-type Step<N> = add(N, N) | pop | cancel(N) | get(N)
+type Step<N> = add(N, N) | reprioritise(N, N) | pop | cancel(N) | get(N)
 
 // Takes each step in both, and then empties the queue. A payload is the number of its step.
 fn agrees_with_model(steps: [Step<Int>]) {
@@ -43,6 +49,10 @@ fn agrees_with_model(steps: [Step<Int>]) {
       :add(key, priority) => {
         refusal = refusal_of(() => queue.add(key, priority, payload))
         expect refusal == model.add(Entry { key, priority, payload })
+      }
+      :reprioritise(key, priority) => {
+        refusal = refusal_of(() => queue.reprioritise(key, priority))
+        expect refusal == model.reprioritise(key, priority)
       }
       :pop => expect queue.pop() == model.pop()
       :cancel(key) => expect queue.cancel(key) == model.remove(key)
@@ -67,6 +77,7 @@ type Small = Int where 0 <= it <= 5
 fn widened(step: Step<Small>) -> Step<Int> {
   match step {
     :add(key, priority) => :add(key, priority)
+    :reprioritise(key, priority) => :reprioritise(key, priority)
     :pop => :pop
     :cancel(key) => :cancel(key)
     :get(key) => :get(key)
@@ -80,10 +91,11 @@ test "short runs agree with a sorted list" (steps: List<Step<Small>>) {
 fn random_step(edit rng: random.Rng, keys: Int, priorities: Int) -> Step<Int> {
   key = rng.below(keys)
   priority = rng.below(priorities)
-  match rng.below(8) {
+  match rng.below(12) {
     0 => :pop
     1 => :cancel(key)
     2 => :get(key)
+    3..=6 => :reprioritise(key, priority)
     else => :add(key, priority)
   }
 }
