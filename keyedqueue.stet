@@ -70,6 +70,21 @@ pub fn KeyedQueue.reprioritise(edit self, key: K, take priority: P) fails Refusa
   @heap.set_priority(at, priority)
 }
 
+// Adds an entry if its key is new. Otherwise it replaces that key's priority and payload, and the
+// entry keeps its arrival. The only refusal is `:unordered_priority`.
+pub fn KeyedQueue.add_or_update(edit self, key: K, take priority: P, take payload: V)
+    fails Refusal {
+  if not can_be_ordered(priority) { fail :unordered_priority }
+
+  if @position(key) is some(at) {
+    @payloads.value_at(at) = payload
+    @heap.set_priority(at, priority)
+  } else {
+    @payloads[key] = payload
+    @heap.push(priority)
+  }
+}
+
 // Takes the first entry out of the queue, in amortised logarithmic time.
 pub fn KeyedQueue.pop(edit self) -> Entry<K, P, V>? { @remove_at(try @heap.first()) }
 

@@ -90,6 +90,14 @@ test "a key that isn't there can't be reprioritised" {
   expect leaving_order(queue) == "b"
 }
 
+test "add_or_update adds a new key, and updates an old one without changing its arrival" {
+  var queue = queue_of([("a", 9), ("b", 1)])
+  queue.add_or_update("c", 1, "added")
+  queue.add_or_update("a", 1, "updated")
+  expect queue.pop() == Entry<Text, Int, Text> { key: "a", priority: 1, payload: "updated" }
+  expect leaving_order(queue) == "b c"
+}
+
 test "the lowest and highest Ints are priorities like any other" {
   queue = queue_of([("a", Int.max_value()), ("b", 0), ("c", Int.min_value())])
   expect leaving_order(queue) == "c b a"
@@ -111,7 +119,9 @@ test "NaN is refused, even inside a tuple" {
 
   queue.add("a", (1, 2.5), ())
   expect queue.reprioritise("a", (1, 0.0 / 0.0)) fails :unordered_priority
+  expect queue.add_or_update(each("a", "b"), (1, 0.0 / 0.0), ()) fails :unordered_priority
   expect (try queue.pop()).priority == (1, 2.5)
+  expect queue.is_empty()
 }
 
 data Urgency { level: Int, ward: Text }

@@ -25,6 +25,10 @@ fn Model.reprioritise(edit self, key: Int, priority: Int) -> Refusal? {
   none
 }
 
+fn Model.add_or_update(edit self, item: Item) {
+  if @position(item.key) is some(at) { @items[at] = item } else { @items.push(item) }
+}
+
 fn Model.remove(edit self, key: Int) -> Item? { @items.remove(try @position(key)) }
 
 fn Model.pop(edit self) -> Item? { @remove((try @sorted().first()).key) }
@@ -39,7 +43,7 @@ fn refusal_of(call: fn() fails Refusal) -> Refusal? {
 }
 
 // The numbers are a key and a priority.
-type Step<N> = add(N, N) | reprioritise(N, N) | pop | cancel(N) | get(N)
+type Step<N> = add(N, N) | reprioritise(N, N) | add_or_update(N, N) | pop | cancel(N) | get(N)
 
 // Takes each step in both, and then empties the queue. A payload is the number of its step.
 fn agrees_with_model(steps: [Step<Int>]) {
@@ -53,6 +57,10 @@ fn agrees_with_model(steps: [Step<Int>]) {
       :reprioritise(key, priority) => {
         refusal = refusal_of(() => queue.reprioritise(key, priority))
         expect refusal == model.reprioritise(key, priority)
+      }
+      :add_or_update(key, priority) => {
+        queue.add_or_update(key, priority, payload)
+        model.add_or_update(Entry { key, priority, payload })
       }
       :pop => expect queue.pop() == model.pop()
       :cancel(key) => expect queue.cancel(key) == model.remove(key)
@@ -78,6 +86,7 @@ fn widened(step: Step<Small>) -> Step<Int> {
   match step {
     :add(key, priority) => :add(key, priority)
     :reprioritise(key, priority) => :reprioritise(key, priority)
+    :add_or_update(key, priority) => :add_or_update(key, priority)
     :pop => :pop
     :cancel(key) => :cancel(key)
     :get(key) => :get(key)
@@ -91,11 +100,12 @@ test "short runs agree with a sorted list" (steps: List<Step<Small>>) {
 fn random_step(edit rng: random.Rng, keys: Int, priorities: Int) -> Step<Int> {
   key = rng.below(keys)
   priority = rng.below(priorities)
-  match rng.below(12) {
+  match rng.below(14) {
     0 => :pop
     1 => :cancel(key)
     2 => :get(key)
     3..=6 => :reprioritise(key, priority)
+    7..=8 => :add_or_update(key, priority)
     else => :add(key, priority)
   }
 }
