@@ -1,3 +1,5 @@
+import random
+
 fn PairingHeap.children(self, parent: u32) -> List<u32> {
   var children = List<u32>(), at = @nodes[parent].child
   while at != nowhere {
@@ -68,4 +70,57 @@ test "every step leaves one ordered tree, with each node where a Map would have 
     expect is_well_formed(heap)
     expect heap.nodes.map(rank) == ranks
   }
+}
+
+type Pattern = rising | falling | tied | zigzag | scattered
+
+fn Pattern.priority(self, time: Int, edit rng: random.Rng) -> Int {
+  match self {
+    :rising => time
+    :falling => -time
+    :tied => 0
+    :zigzag => if time % 2 == 0 { time } else { -time }
+    :scattered => rng.below(1_000_000)
+  }
+}
+
+type Target = first | start_of_list | any_node
+
+fn Target.position(self, heap: PairingHeap<Int>, edit rng: random.Rng) -> u32 {
+  match self {
+    :first => heap.root
+    :start_of_list => 0
+    :any_node => u32(rng.below(heap.nodes.size))
+  }
+}
+
+// The heap's only loops are over the children of a node that's removed or given a higher number, so
+// counting those children measures its work without a clock. The limit is the leading term in
+// the usual analysis of a pairing heap. Scattered priorities come to about 1.14 * log2(size).
+test "a long run of calls visits at most 2 * log2(size) children for each" {
+  log_size = 12
+  size = 1 << log_size
+  pattern = each(Pattern.all)
+  target = each(Target.all)
+
+  var heap = PairingHeap<Int>.new(), rng = random.new(1), visited = 0
+  for time in 0..size { heap.push(pattern.priority(time, edit rng)) }
+
+  for time in size..2 * size {
+    at = target.position(heap, edit rng)
+    priority = pattern.priority(time, edit rng)
+    if priority > heap.priority_at(at) { visited += heap.children(at).size }
+    heap.set_priority(at, priority)
+  }
+
+  expect is_well_formed(heap)
+
+  for _ in 0..size {
+    at = target.position(heap, edit rng)
+    visited += heap.children(at).size
+    _ = heap.remove(at)
+  }
+
+  calls = 2 * size
+  expect visited <= calls * 2 * log_size
 }
