@@ -17,8 +17,11 @@ type Node<P: Ordered + Owned> {
 }
 
 pub type PairingHeap<P: Ordered + Owned> { nodes: List<Node<P>>, root: u32, next_arrival: Int }
+  claim every node in @nodes { node.arrival < @next_arrival }
 
 pub fn PairingHeap.new() -> PairingHeap<P> {
+  claim result.size() == 0
+
   PairingHeap { nodes: [], root: nowhere, next_arrival: 0 }
 }
 
@@ -32,6 +35,12 @@ pub fn PairingHeap.priority_at(self, at: u32) -> read P { @nodes[at].priority }
 // Adds a node at the end of the list, as the latest arrival.
 pub fn PairingHeap.push(edit self, take priority: P) {
   require @nodes.size < nowhere
+  claim @size() == (old self).size() + 1
+  claim identical(@rank_at(@size() - 1).priority, old priority)
+  claim every other in 0..@size() - 1 {
+    identical(@rank_at(other), (old self).rank_at(other))
+      and @rank_at(other).arrival < @rank_at(@size() - 1).arrival
+  }
 
   at = u32(@nodes.size)
   @nodes.push(Node { priority, arrival: @next_arrival })
@@ -41,6 +50,12 @@ pub fn PairingHeap.push(edit self, take priority: P) {
 
 // Changes a node's priority. It keeps its arrival and its position.
 pub fn PairingHeap.set_priority(edit self, at: u32, take priority: P) {
+  claim @size() == (old self).size()
+  claim identical(@rank_at(at), Rank { ..(old self).rank_at(at), priority: old priority })
+  claim every other in 0..@size() {
+    other == at or identical(@rank_at(other), (old self).rank_at(other))
+  }
+
   previous = replace(edit @nodes[at].priority, priority)
   if previous < @nodes[at].priority {
     // The node still comes after its parent, but may no longer come before its children.
@@ -55,6 +70,12 @@ pub fn PairingHeap.set_priority(edit self, at: u32, take priority: P) {
 
 // Removes a node and returns its priority. The list's last node moves into its place.
 pub fn PairingHeap.remove(edit self, at: u32) -> P {
+  claim @size() == (old self).size() - 1
+  claim identical(result, (old self).rank_at(at).priority)
+  claim every other in 0..@size() {
+    identical(@rank_at(other), (old self).rank_at(if other == at { @size() } else { other }))
+  }
+
   children = merge_children(edit @nodes, at)
   if at == @root {
     @root = children
@@ -90,6 +111,8 @@ fn meld<P: Ordered + Owned>(edit nodes: [Node<P>], a: u32, b: u32) -> u32 {
 // Makes the later of two roots the first child of the earlier, and returns the earlier. That one
 // keeps its `next` and `previous`, whatever they were.
 fn link<P: Ordered + Owned>(edit nodes: [Node<P>], a: u32, b: u32) -> u32 {
+  claim same_ranks(old nodes, nodes)
+
   (parent, child) = if nodes[a].comes_before(nodes[b]) { (a, b) } else { (b, a) }
   sibling = nodes[parent].child
   nodes[parent].child = child
@@ -101,6 +124,8 @@ fn link<P: Ordered + Owned>(edit nodes: [Node<P>], a: u32, b: u32) -> u32 {
 
 // Takes a node that isn't a root away from its parent and siblings. It keeps its children.
 fn cut<P: Ordered + Owned>(edit nodes: [Node<P>], at: u32) {
+  claim same_ranks(old nodes, nodes)
+
   previous = replace(edit nodes[at].previous, nowhere)
   next = replace(edit nodes[at].next, nowhere)
   nodes[previous].replace_link(at, next)
@@ -113,12 +138,16 @@ fn cut<P: Ordered + Owned>(edit nodes: [Node<P>], at: u32) {
 // The amortised logarithmic time depends on both passes and on their directions. They're loops
 // because a node can have every other node as a child.
 fn merge_children<P: Ordered + Owned>(edit nodes: [Node<P>], parent: u32) -> u32 {
+  claim same_ranks(old nodes, nodes)
+
   var unpaired = replace(edit nodes[parent].child, nowhere)
   if unpaired == nowhere { return nowhere }
 
   // From first to last, link the children in pairs. Stack the pairs up by their `next` links.
   var stack = nowhere
   while unpaired != nowhere {
+    invariant same_ranks(old nodes, nodes)
+
     var pair = unpaired
     partner = nodes[pair].next
     if partner == nowhere {
@@ -136,6 +165,8 @@ fn merge_children<P: Ordered + Owned>(edit nodes: [Node<P>], parent: u32) -> u32
   var root = stack
   stack = nodes[root].next
   while stack != nowhere {
+    invariant same_ranks(old nodes, nodes)
+
     pair = stack
     stack = nodes[pair].next
     root = link(edit nodes, root, pair)
@@ -148,8 +179,30 @@ fn merge_children<P: Ordered + Owned>(edit nodes: [Node<P>], parent: u32) -> u32
 
 // Points every link to the node at `source` to `target`, where that node is about to move.
 fn redirect_links<P: Ordered + Owned>(edit nodes: [Node<P>], source: u32, target: u32) {
+  claim same_ranks(old nodes, nodes)
+
   Node { child, next, previous, .. } = nodes[source]
   if child != nowhere { nodes[child].previous = target }
   if next != nowhere { nodes[next].previous = target }
   if previous != nowhere { nodes[previous].replace_link(source, target) }
+}
+
+// The claims above are written in these terms.
+
+// What decides a node's turn to leave.
+pub data Rank<P> { priority: P, arrival: Int }
+
+pub spec fn PairingHeap.size(self) -> Int { @nodes.size }
+
+pub spec fn PairingHeap.rank_at(self, at: Int) -> Rank<P> {
+  require 0 <= at < @size()
+
+  Rank { priority: @nodes[at].priority, arrival: @nodes[at].arrival }
+}
+
+// Whether nothing but links has changed.
+spec fn same_ranks<P: Ordered + Owned>(before: [Node<P>], after: [Node<P>]) -> Bool {
+  after.size == before.size and every at in 0..before.size {
+    identical(after[at].priority, before[at].priority) and after[at].arrival == before[at].arrival
+  }
 }
