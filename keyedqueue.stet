@@ -30,8 +30,11 @@ pub type KeyedQueue<K: Key + Copy + Owned, P: Ordered + Owned, V: Owned> {
   payloads: Map<K, V>,
   heap: PairingHeap<P>,
 }
+  claim @payloads.size == @heap.size()
 
 pub fn KeyedQueue.new() -> KeyedQueue<K, P, V> {
+  claim result.size() == 0 and every key: K { result.stored(key) is none }
+
   KeyedQueue { payloads: Map(), heap: PairingHeap.new() }
 }
 
@@ -39,20 +42,40 @@ pub fn KeyedQueue.size(self) -> Size { @payloads.size }
 
 pub fn KeyedQueue.is_empty(self) -> Bool { @payloads.is_empty() }
 
-pub fn KeyedQueue.has(self, key: K) -> Bool { @payloads.has(key) }
+pub fn KeyedQueue.has(self, key: K) -> Bool {
+  claim result == (@stored(key) is not none)
+
+  @payloads.has(key)
+}
 
 // Returns a key's entry, or none if the key isn't in the queue.
 pub fn KeyedQueue.get(self, key: K) -> EntryView<K, P, V>? {
   from self
+  claim (result is not none) == @has(key)
+  claim if result is some(view) { view.key == key and @holds(key, view.priority, view.payload) }
 
   @view_at(try @position(key))
 }
 
 // Returns the entry that's next to leave, in constant time.
-pub fn KeyedQueue.peek(self) -> EntryView<K, P, V>? { @view_at(try @heap.first()) }
+pub fn KeyedQueue.peek(self) -> EntryView<K, P, V>? {
+  claim if result is some(view) { @holds(view.key, view.priority, view.payload) }
+
+  @view_at(try @heap.first())
+}
 
 // Adds an entry behind all those with the same priority, in amortised constant time.
 pub fn KeyedQueue.add(edit self, key: K, take priority: P, take payload: V) fails Refusal {
+  claim fails == ((old self).has(key) or old priority != old priority)
+  claim if fails { identical(self, old self) } else { @size() == (old self).size() + 1 }
+  claim if succeeds {
+    @holds(key, old priority, old payload) and @arrived_last(key)
+  }
+
+  claim every other: K {
+    other == key or identical(@stored(other), (old self).stored(other))
+  }
+
   if not can_be_ordered(priority) { fail :unordered_priority }
 
   // One lookup both finds a duplicate and adds a new key, which goes at the end.
@@ -64,6 +87,16 @@ pub fn KeyedQueue.add(edit self, key: K, take priority: P, take payload: V) fail
 // Raises or lowers a key's priority, in amortised logarithmic time. The entry keeps its arrival, so
 // among those with its new priority it leaves before any that were added after it.
 pub fn KeyedQueue.reprioritise(edit self, key: K, take priority: P) fails Refusal {
+  claim fails == (not (old self).has(key) or old priority != old priority)
+  claim if fails { identical(self, old self) } else { @size() == (old self).size() }
+  claim if succeeds and (old self).stored(key) is some(before) {
+    identical(@stored(key), some(Stored { ..before, priority: old priority }))
+  }
+
+  claim every other: K {
+    other == key or identical(@stored(other), (old self).stored(other))
+  }
+
   if not can_be_ordered(priority) { fail :unordered_priority }
 
   at = @position(key) else fail :unknown_key
@@ -74,6 +107,19 @@ pub fn KeyedQueue.reprioritise(edit self, key: K, take priority: P) fails Refusa
 // entry keeps its arrival. The only refusal is `:unordered_priority`.
 pub fn KeyedQueue.add_or_update(edit self, key: K, take priority: P, take payload: V)
     fails Refusal {
+  claim fails == (old priority != old priority)
+  claim if fails { identical(self, old self) } else { @holds(key, old priority, old payload) }
+  claim if succeeds {
+    match (old self).stored(key) {
+      some(before) => @stored(key)?.arrival == before.arrival
+      none => @arrived_last(key)
+    }
+  }
+
+  claim every other: K {
+    other == key or identical(@stored(other), (old self).stored(other))
+  }
+
   if not can_be_ordered(priority) { fail :unordered_priority }
 
   if @position(key) is some(at) {
@@ -86,15 +132,34 @@ pub fn KeyedQueue.add_or_update(edit self, key: K, take priority: P, take payloa
 }
 
 // Takes the first entry out of the queue, in amortised logarithmic time.
-pub fn KeyedQueue.pop(edit self) -> Entry<K, P, V>? { @remove_at(try @heap.first()) }
+pub fn KeyedQueue.pop(edit self) -> Entry<K, P, V>? {
+  claim if result is some(entry) {
+    @has_lost_only(entry, old self)
+  } else {
+    identical(self, old self)
+  }
+
+  @remove_at(try @heap.first())
+}
 
 // Takes a key's entry out of the queue, in amortised logarithmic time. Returns none if the key
 // isn't in the queue.
-pub fn KeyedQueue.cancel(edit self, key: K) -> Entry<K, P, V>? { @remove_at(try @position(key)) }
+pub fn KeyedQueue.cancel(edit self, key: K) -> Entry<K, P, V>? {
+  claim result?.key == if (old self).has(key) { some(key) } else { none }
+  claim if result is some(entry) {
+    @has_lost_only(entry, old self)
+  } else {
+    identical(self, old self)
+  }
+
+  @remove_at(try @position(key))
+}
 
 fn KeyedQueue.position(self, key: K) -> u32? { u32(try @payloads.position(key)) }
 
 fn KeyedQueue.remove_at(edit self, at: u32) -> Entry<K, P, V> {
+  claim result.key == (old @payloads).key_at(at) and @has_lost_only(result, old self)
+
   key = copy @payloads.key_at(at)
   payload = @payloads.swap_remove(key) else panic("a key that was just read is in the map")
   Entry { key, priority: @heap.remove(at), payload }
@@ -111,3 +176,40 @@ fn KeyedQueue.view_at(self, at: u32) -> EntryView<K, P, V> {
 // A NaN is neither before nor after anything, so in the heap it would put other entries out of
 // order too. It's the only ordered value that doesn't equal itself.
 fn can_be_ordered<P: Ordered>(priority: P) -> Bool { priority == priority }
+
+// The claims above are written in these terms.
+
+// All that the queue keeps for a key. A later arrival has a larger number.
+pub spec data Stored<P, V> { priority: P, arrival: Int, payload: V }
+
+pub spec fn KeyedQueue.stored(self, key: K) -> Stored<P, V>? {
+  at = try @payloads.position(key)
+  rank = @heap.rank_at(at)
+  Stored { priority: rank.priority, arrival: rank.arrival, payload: @payloads.value_at(at) }
+}
+
+pub spec fn KeyedQueue.holds(self, key: K, priority: P, payload: V) -> Bool {
+  @stored(key) is some(found)
+    and identical(found.priority, priority)
+    and identical(found.payload, payload)
+}
+
+pub spec fn KeyedQueue.arrived_last(self, key: K) -> Bool {
+  @stored(key) is some(last) and every other: K {
+    if other != key and @stored(other) is some(earlier) { earlier.arrival < last.arrival }
+  }
+}
+
+// Whether `before` had the entry, and this queue is the same but for no longer having it.
+pub spec fn KeyedQueue.has_lost_only(
+  self,
+  entry: Entry<K, P, V>,
+  before: KeyedQueue<K, P, V>,
+) -> Bool {
+  before.holds(entry.key, entry.priority, entry.payload)
+    and @stored(entry.key) is none
+    and @size() == before.size() - 1
+    and every other: K {
+      other == entry.key or identical(@stored(other), before.stored(other))
+    }
+}
