@@ -14,3 +14,7 @@
 4. Reprioritising keeps an entry's arrival. Cancelling it and adding it again is a new arrival.
 5. Peeking takes constant time and adding is cheap. Taking, cancelling and reprioritising take
    amortised logarithmic time, whatever the order of the calls.
+
+## Other rules
+- If a call has both a NaN priority and a duplicate or unknown key, it's refused for the priority.
+- The priorities 0.0 and -0.0 tie, and infinities are allowed.
