@@ -146,8 +146,6 @@ fn merge_children<P: Ordered + Owned>(edit nodes: [Node<P>], parent: u32) -> u32
   // From first to last, link the children in pairs. Stack the pairs up by their `next` links.
   var stack = nowhere
   while unpaired != nowhere {
-    invariant same_ranks(old nodes, nodes)
-
     var pair = unpaired
     partner = nodes[pair].next
     if partner == nowhere {
@@ -165,8 +163,6 @@ fn merge_children<P: Ordered + Owned>(edit nodes: [Node<P>], parent: u32) -> u32
   var root = stack
   stack = nodes[root].next
   while stack != nowhere {
-    invariant same_ranks(old nodes, nodes)
-
     pair = stack
     stack = nodes[pair].next
     root = link(edit nodes, root, pair)
