@@ -1,5 +1,5 @@
 // Each rule on a small example, using only what a user of the package can see.
-import keyedqueue { Entry, KeyedQueue }
+import keyedqueue { Entry, KeyedQueue, Refusal }
 
 fn queue_of(entries: [(Str, Int)]) -> KeyedQueue<Text, Int, Text> {
   var queue = KeyedQueue<Text, Int, Text>.new()
@@ -136,4 +136,10 @@ test "a priority can be a record, and a payload needn't be copyable" {
   expect (try queue.peek()).payload.number == 8
   expect (try queue.pop()).payload.number == 8
   expect (try queue.pop()).payload.number == 7
+}
+
+test "each refusal says what was wrong" {
+  expect "{Refusal.duplicate_key}" == "the key is already in the queue"
+  expect "{Refusal.unknown_key}" == "the key isn't in the queue"
+  expect "{Refusal.unordered_priority}".contains("NaN")
 }
