@@ -116,3 +116,26 @@ test "long runs agree with a sorted list" (seed: u32, has_many_ties: Bool) {
   priorities = if has_many_ties { 3 } else { 1000 }
   agrees_with_model(List.filled_by(600, _ => random_step(edit rng, 100, priorities)))
 }
+
+// Adds `size` entries, keeps about that many waiting through a mix of calls, and takes them all.
+// Each priority is up to `spread` after a time that rises by `pace` with each step.
+fn steady_load(size: Int, spread: Int, pace: Int) -> List<Step<Int>> {
+  var rng = random.new(1), steps = List<Step<Int>>()
+  for key in 0..4 * size {
+    steps.push(:add(key, key * pace + rng.below(spread)))
+    if key < size { continue }
+
+    steps.push(:reprioritise(key - rng.below(size), key * pace + rng.below(spread)))
+    steps.push(if rng.below(3) == 0 { :cancel(key - rng.below(size)) } else { :pop })
+  }
+
+  steps
+}
+
+test "a scheduler's load agrees with a sorted list" {
+  agrees_with_model(steady_load(size: 300, spread: 3000, pace: 10))
+}
+
+test "a triage desk's load agrees with a sorted list" {
+  agrees_with_model(steady_load(size: 300, spread: 5, pace: 0))
+}
