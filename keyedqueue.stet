@@ -3,7 +3,7 @@
 
 pub module
 
-import ./pairing_heap { PairingHeap }
+import ./ranking { Ranking }
 
 // An entry that has left the queue.
 pub data Entry<K, P, V> { key: K, priority: P, payload: V }
@@ -28,14 +28,14 @@ Refusal is Shown {
 pub type KeyedQueue<K: Key + Copy + Owned, P: Ordered + Owned, V: Owned> {
   // An entry has the same position in both of these, so neither has to store links to the other.
   payloads: Map<K, V>,
-  heap: PairingHeap<P>,
+  ranking: Ranking<P>,
 }
-  claim @payloads.size == @heap.size()
+  tested claim @payloads.size == @ranking.size()
 
 pub fn KeyedQueue.new() -> KeyedQueue<K, P, V> {
-  claim result.size() == 0 and every key: K { result.stored(key) is none }
+  tested claim result.size() == 0 and every key: K { result.stored(key) is none }
 
-  KeyedQueue { payloads: Map(), heap: PairingHeap.new() }
+  KeyedQueue { payloads: Map(), ranking: Ranking.new() }
 }
 
 pub fn KeyedQueue.size(self) -> Size { @payloads.size }
@@ -43,7 +43,7 @@ pub fn KeyedQueue.size(self) -> Size { @payloads.size }
 pub fn KeyedQueue.is_empty(self) -> Bool { @payloads.is_empty() }
 
 pub fn KeyedQueue.has(self, key: K) -> Bool {
-  claim result == (@stored(key) is not none)
+  tested claim result == (@stored(key) is not none)
 
   @payloads.has(key)
 }
@@ -51,28 +51,30 @@ pub fn KeyedQueue.has(self, key: K) -> Bool {
 // Returns a key's entry, or none if the key isn't in the queue.
 pub fn KeyedQueue.get(self, key: K) -> EntryView<K, P, V>? {
   from self
-  claim (result is not none) == @has(key)
-  claim if result is some(view) { view.key == key and @holds(key, view.priority, view.payload) }
+  tested claim (result is not none) == @has(key)
+  tested claim if result is some(view) {
+    view.key == key and @holds(key, view.priority, view.payload)
+  }
 
   @view_at(try @position(key))
 }
 
 // Returns the entry that's next to leave, in constant time.
 pub fn KeyedQueue.peek(self) -> EntryView<K, P, V>? {
-  claim if result is some(view) { @holds(view.key, view.priority, view.payload) }
+  tested claim if result is some(view) { @holds(view.key, view.priority, view.payload) }
 
-  @view_at(try @heap.first())
+  @view_at(try @ranking.first())
 }
 
 // Adds an entry behind all those with the same priority, in amortised constant time.
 pub fn KeyedQueue.add(edit self, key: K, take priority: P, take payload: V) fails Refusal {
-  claim fails == ((old self).has(key) or old priority != old priority)
-  claim if fails { identical(self, old self) } else { @size() == (old self).size() + 1 }
-  claim if succeeds {
+  tested claim fails == ((old self).has(key) or old priority != old priority)
+  tested claim if fails { identical(self, old self) } else { @size() == (old self).size() + 1 }
+  tested claim if succeeds {
     @holds(key, old priority, old payload) and @arrived_last(key)
   }
 
-  claim every other: K {
+  tested claim every other: K {
     other == key or identical(@stored(other), (old self).stored(other))
   }
 
@@ -81,42 +83,47 @@ pub fn KeyedQueue.add(edit self, key: K, take priority: P, take payload: V) fail
   // One lookup both finds a duplicate and adds a new key, which goes at the end.
   end = @payloads.size
   if @payloads.position_or_insert(key, payload) != end { fail :duplicate_key }
-  @heap.push(priority)
+  @ranking.push(priority)
 }
 
 // Raises or lowers a key's priority, in amortised logarithmic time. The entry keeps its arrival, so
 // among those with its new priority it leaves before any that were added after it.
 pub fn KeyedQueue.reprioritise(edit self, key: K, take priority: P) fails Refusal {
-  claim fails == (not (old self).has(key) or old priority != old priority)
-  claim if fails { identical(self, old self) } else { @size() == (old self).size() }
-  claim if succeeds and (old self).stored(key) is some(before) {
+  tested claim fails == (not (old self).has(key) or old priority != old priority)
+  tested claim if fails { identical(self, old self) } else { @size() == (old self).size() }
+  tested claim if succeeds and (old self).stored(key) is some(before) {
     identical(@stored(key), some(Stored { ..before, priority: old priority }))
   }
 
-  claim every other: K {
+  tested claim every other: K {
     other == key or identical(@stored(other), (old self).stored(other))
   }
 
   if not can_be_ordered(priority) { fail :unordered_priority }
 
   at = @position(key) else fail :unknown_key
-  @heap.set_priority(at, priority)
+  @ranking.set_priority(at, priority)
 }
 
 // Adds an entry if its key is new. Otherwise it replaces that key's priority and payload, and the
 // entry keeps its arrival. The only refusal is `:unordered_priority`.
 pub fn KeyedQueue.add_or_update(edit self, key: K, take priority: P, take payload: V)
     fails Refusal {
-  claim fails == (old priority != old priority)
-  claim if fails { identical(self, old self) } else { @holds(key, old priority, old payload) }
-  claim if succeeds {
+  tested claim fails == (old priority != old priority)
+  tested claim if fails {
+    identical(self, old self)
+  } else {
+    @holds(key, old priority, old payload)
+  }
+
+  tested claim if succeeds {
     match (old self).stored(key) {
       some(before) => @stored(key)?.arrival == before.arrival
       none => @arrived_last(key)
     }
   }
 
-  claim every other: K {
+  tested claim every other: K {
     other == key or identical(@stored(other), (old self).stored(other))
   }
 
@@ -124,29 +131,29 @@ pub fn KeyedQueue.add_or_update(edit self, key: K, take priority: P, take payloa
 
   if @position(key) is some(at) {
     @payloads.value_at(at) = payload
-    @heap.set_priority(at, priority)
+    @ranking.set_priority(at, priority)
   } else {
     @payloads[key] = payload
-    @heap.push(priority)
+    @ranking.push(priority)
   }
 }
 
 // Takes the first entry out of the queue, in amortised logarithmic time.
 pub fn KeyedQueue.pop(edit self) -> Entry<K, P, V>? {
-  claim if result is some(entry) {
+  tested claim if result is some(entry) {
     @has_lost_only(entry, old self)
   } else {
     identical(self, old self)
   }
 
-  @remove_at(try @heap.first())
+  @remove_at(try @ranking.first())
 }
 
 // Takes a key's entry out of the queue, in amortised logarithmic time. Returns none if the key
 // isn't in the queue.
 pub fn KeyedQueue.cancel(edit self, key: K) -> Entry<K, P, V>? {
-  claim result?.key == if (old self).has(key) { some(key) } else { none }
-  claim if result is some(entry) {
+  tested claim result?.key == if (old self).has(key) { some(key) } else { none }
+  tested claim if result is some(entry) {
     @has_lost_only(entry, old self)
   } else {
     identical(self, old self)
@@ -158,17 +165,17 @@ pub fn KeyedQueue.cancel(edit self, key: K) -> Entry<K, P, V>? {
 fn KeyedQueue.position(self, key: K) -> u32? { u32(try @payloads.position(key)) }
 
 fn KeyedQueue.remove_at(edit self, at: u32) -> Entry<K, P, V> {
-  claim result.key == (old @payloads).key_at(at) and @has_lost_only(result, old self)
+  tested claim result.key == (old @payloads).key_at(at) and @has_lost_only(result, old self)
 
   key = copy @payloads.key_at(at)
   payload = @payloads.swap_remove(key) else panic("a key that was just read is in the map")
-  Entry { key, priority: @heap.remove(at), payload }
+  Entry { key, priority: @ranking.remove(at), payload }
 }
 
 fn KeyedQueue.view_at(self, at: u32) -> EntryView<K, P, V> {
   EntryView {
     key: @payloads.key_at(at),
-    priority: @heap.priority_at(at),
+    priority: @ranking.priority_at(at),
     payload: @payloads.value_at(at),
   }
 }
@@ -184,7 +191,7 @@ pub spec data Stored<P, V> { priority: P, arrival: Int, payload: V }
 
 pub spec fn KeyedQueue.stored(self, key: K) -> Stored<P, V>? {
   at = try @payloads.position(key)
-  rank = @heap.rank_at(at)
+  rank = @ranking.rank_at(at)
   Stored { priority: rank.priority, arrival: rank.arrival, payload: @payloads.value_at(at) }
 }
 
