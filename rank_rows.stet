@@ -9,10 +9,7 @@ pub const row_size = 32
 
 const ints_per_cache_line = 8
 
-pub type RankRows<P: Ordered + Owned> {
-  pub readonly priorities: List<P> = [],
-  pub readonly arrivals: List<Int> = [],
-}
+pub data RankRows<P: Ordered + Owned> { priorities: List<P> = [], arrivals: List<Int> = [] }
 
 pub fn RankRows.new() -> RankRows<P> { RankRows {} }
 
@@ -23,11 +20,6 @@ pub inline fn RankRows.push(edit self, take rank: Rank<P>) {
 
 pub inline fn RankRows.pop(edit self) -> Rank<P>? {
   Rank { priority: try @priorities.pop(), arrival: try @arrivals.pop() }
-}
-
-// Lets `change` edit a rank's priority and arrival.
-pub inline fn RankRows.edit_at(edit self, at: Int, change: fn(edit P, edit Int)) {
-  change(edit @priorities[at], edit @arrivals[at])
 }
 
 // This reads the arrival only for a tie, which usually saves a wait for memory.

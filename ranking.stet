@@ -3,23 +3,79 @@
 // A new entry goes at the end of the list, and removing one moves the last into its place. A Map
 // treats its entries in the same way, so a Map that's changed in step with the list has each entry
 // at the same position.
+//
+// A pairing heap spends most of its time waiting for one node after another. So each node stands
+// for a group of neighbours in the list, which makes the heap small enough to stay in the cache.
+// The node holds the rank of the group's leader, which is the member that comes first, and a row
+// holds the others. Each of those is at its own place in the row, except that the last member, for
+// which the row has no place, takes the leader's.
+//
+//     members  a b C d e    =>    node  C    row  a b e d
 
+import hint
 import ./pairing_heap { PairingHeap }
 import ./rank { Rank }
+import ./rank_rows { RankRows, row_size }
+import ./rank_stack { RankStack }
 
-pub type Ranking<P: Ordered + Owned> { heap: PairingHeap<P>, next_arrival: Int }
-  tested claim every rank in @heap.ranks { rank.arrival < @next_arrival }
+const group_size = row_size + 1
+const last_member = row_size
+
+// A few entries are left over when a group is made. Otherwise, calls that add and remove in turn
+// could make it and break it up every time.
+const max_ungrouped = group_size + 5
+
+// A position within a group.
+type Member = u8 where it <= last_member
+
+pub type Ranking<P: Ordered + Owned> {
+  // Each of these three has one node, row or item for each group.
+  heap: PairingHeap<P>,
+  rows: RankRows<P>,
+  leaders: List<Member>,
+
+  ungrouped: RankStack<P, max_ungrouped>,  // The entries after the last group.
+  next_arrival: Int,
+}
+  tested claim @heap.ranks.size == @leaders.size
+  tested claim @rows.priorities.size == @rows.arrivals.size == @leaders.size * row_size
+  tested claim every at in 0..@size() { @rank_at(at).arrival < @next_arrival }
 
 pub fn Ranking.new() -> Ranking<P> {
   tested claim result.size() == 0
 
-  Ranking { heap: PairingHeap.new(), next_arrival: 0 }
+  Ranking {
+    heap: PairingHeap.new(),
+    rows: RankRows.new(),
+    leaders: [],
+    ungrouped: RankStack.new(),
+    next_arrival: 0,
+  }
 }
 
 // Returns the position of the entry that comes before all the others.
-pub fn Ranking.first(self) -> u32? { @heap.first() }
+pub inline fn Ranking.first(self) -> u32? {
+  group = @heap.first()
+  if @ungrouped.first() is some(at) {
+    if group is not some(top) or @ungrouped.ranks[at].comes_before(@heap.ranks[top]) {
+      return u32(@leaders.size * group_size + at)
+    }
+  }
 
-pub fn Ranking.priority_at(self, at: u32) -> read P { @heap.ranks[at].priority }
+  group.map(top => u32(Int(top) * group_size + @leaders[top]))
+}
+
+pub inline fn Ranking.priority_at(self, at: u32) -> read P {
+  group = at / group_size
+  if group >= @leaders.size {
+    return @ungrouped.ranks[at - @leaders.size * group_size].priority
+  }
+
+  member = at % group_size
+  leader = @leaders[group]
+  if member == leader { return @heap.ranks[group].priority }
+  @rows.priorities[place_in_rows(group, member, leader)]
+}
 
 // Adds an entry at the end of the list, as the latest arrival.
 pub inline fn Ranking.push(edit self, take priority: P) {
@@ -30,8 +86,9 @@ pub inline fn Ranking.push(edit self, take priority: P) {
       and @rank_at(other).arrival < @rank_at(@size() - 1).arrival
   }
 
-  @heap.push(Rank { priority, arrival: @next_arrival })
+  @ungrouped.push_latest(Rank { priority, arrival: @next_arrival })
   @next_arrival += 1
+  if @ungrouped.ranks.size == max_ungrouped { @make_group() }
 }
 
 // Changes an entry's priority. It keeps its arrival and its position.
@@ -42,7 +99,7 @@ pub inline fn Ranking.set_priority(edit self, at: u32, take priority: P) {
     other == at or identical(@rank_at(other), (old self).rank_at(other))
   }
 
-  @heap.change_rank(at, (edit rank) => swap(edit rank.priority, edit priority))
+  @update(at, edit priority, none)
 }
 
 // Removes an entry and returns its priority. The list's last entry moves into its place.
@@ -53,19 +110,140 @@ pub inline fn Ranking.remove(edit self, at: u32) -> P {
     identical(@rank_at(other), (old self).rank_at(if other == at { @size() } else { other }))
   }
 
-  var moving = @heap.remove_last()
-  if at != @size() {
-    @heap.change_rank(at, (edit rank) => swap(edit rank, edit moving))
+  if @ungrouped.ranks.is_empty() { @break_last_group() }
+
+  var moving = @ungrouped.pop() else panic("a group that's broken up leaves its members")
+  if at != @leaders.size * group_size + @ungrouped.ranks.size {
+    @update(at, edit moving.priority, moving.arrival)
   }
 
   take moving.priority
 }
 
-pub fn Ranking.size(self) -> Int { @heap.ranks.size }
+// Swaps an entry's priority with `priority`, and sets its arrival if one is given. In a group, the
+// heap only has work to do if the entry was the leader or becomes it.
+inline fn Ranking.update(edit self, at: u32, edit priority: P, arrival: Int?) {
+  proved require if arrival is some(given) { given < @next_arrival }
 
-// The claims above are written in this term.
+  group = at / group_size
+  if group >= @leaders.size {
+    place = at - @leaders.size * group_size
+    @ungrouped.edit_from(place, (edit ranks) => {
+      swap(edit ranks[place].priority, edit priority)
+      if arrival is some(given) { ranks[place].arrival = given }
+    })
+
+    return
+  }
+
+  member = Member(at % group_size)
+  edit leader = @leaders[group]
+  if member == leader {
+    @heap.change_rank(group, (edit rank) => {
+      swap(edit rank.priority, edit priority)
+      if arrival is some(given) { rank.arrival = given }
+      exchange(edit @rows, group, leader, edit rank)
+      leader = choose_leader(edit @rows, group, edit rank)
+    })
+
+    // That group's row is likely to be the next one that's searched.
+    if @heap.first() is some(top) { @rows.prefetch(top) }
+    return
+  }
+
+  place = place_in_rows(group, member, leader)
+  swap(edit @rows.priorities[place], edit priority)
+  if arrival is some(given) { @rows.arrivals[place] = given }
+  if @rows.comes_before(place, @heap.ranks[group]) {
+    @heap.lower_rank(group, (edit rank) => {
+      exchange(edit @rows, group, leader, edit rank)
+      exchange(edit @rows, group, member, edit rank)
+    })
+
+    leader = member
+  }
+}
+
+fn Ranking.make_group(edit self) {
+  @ungrouped.edit_from(0, (edit ranks) => {
+    // A rank can't be copied, and is only cheap to move out of the end of a list.
+    ranks.reverse()
+    for _ in 0..row_size {
+      @rows.push(ranks.pop() else panic("there are enough for a group"))
+    }
+
+    var rank = ranks.pop() else panic("there are enough for a group")
+    ranks.reverse()
+
+    @leaders.push(choose_leader(edit @rows, @leaders.size, edit rank))
+    @heap.push(rank)
+  })
+}
+
+fn Ranking.break_last_group(edit self) {
+  require @ungrouped.ranks.is_empty()
+
+  leader = @leaders.pop() else panic("there's an entry to remove")
+  @ungrouped.edit_from(0, (edit ranks) => {
+    var rank = @heap.remove_last()
+    exchange(edit @rows, @leaders.size, leader, edit rank)
+
+    ranks.push(rank)
+    for _ in 0..row_size { ranks.push(@rows.pop() else panic("every group has a row")) }
+    ranks.reverse()
+  })
+}
+
+// Where the rank of a member other than the leader is kept.
+inline fn place_in_rows(group: Int, member: Int, leader: Member) -> Int {
+  if member == last_member {
+    // As a branch, this lets the row be fetched before the leader is known.
+    hint.cold_path()
+    return group * row_size + leader
+  }
+
+  group * row_size + member
+}
+
+// Given the last member's rank, swaps it for that of `member`. Doing so again swaps them back.
+inline fn exchange<P: Ordered + Owned>(
+  edit rows: RankRows<P>,
+  group: Int,
+  member: Member,
+  edit rank: Rank<P>,
+) {
+  if member == last_member { return }
+
+  place = group * row_size + member
+  swap(edit rows.priorities[place], edit rank.priority)
+  swap(edit rows.arrivals[place], edit rank.arrival)
+}
+
+// Given the last member's rank, swaps it for the group's first, and returns whose that is.
+inline fn choose_leader<P: Ordered + Owned>(
+  edit rows: RankRows<P>,
+  group: Int,
+  edit rank: Rank<P>,
+) -> Member {
+  member = Member(rows.first_in(group))
+  if not rows.comes_before(group * row_size + member, rank) { return last_member }
+
+  exchange(edit rows, group, member, edit rank)
+  member
+}
+
+// The claims above are written in these terms.
+
+pub spec fn Ranking.size(self) -> Int { @leaders.size * group_size + @ungrouped.ranks.size }
+
 pub spec fn Ranking.rank_at(self, at: Int) -> Rank<P> {
   require 0 <= at < @size()
 
-  @heap.ranks[at]
+  group = at / group_size
+  member = at % group_size
+  if group >= @leaders.size { return @ungrouped.ranks[at - @leaders.size * group_size] }
+  if member == @leaders[group] { return @heap.ranks[group] }
+
+  place = group * row_size + if member == last_member { Int(@leaders[group]) } else { member }
+  Rank { priority: @rows.priorities[place], arrival: @rows.arrivals[place] }
 }
