@@ -60,14 +60,14 @@ pub fn KeyedQueue.get(self, key: K) -> EntryView<K, P, V>? {
 }
 
 // Returns the entry that's next to leave, in constant time.
-pub fn KeyedQueue.peek(self) -> EntryView<K, P, V>? {
+pub inline fn KeyedQueue.peek(self) -> EntryView<K, P, V>? {
   tested claim if result is some(view) { @holds(view.key, view.priority, view.payload) }
 
   @view_at(try @ranking.first())
 }
 
 // Adds an entry behind all those with the same priority, in amortised constant time.
-pub fn KeyedQueue.add(edit self, key: K, take priority: P, take payload: V) fails Refusal {
+pub inline fn KeyedQueue.add(edit self, key: K, take priority: P, take payload: V) fails Refusal {
   tested claim fails == ((old self).has(key) or old priority != old priority)
   tested claim if fails { identical(self, old self) } else { @size() == (old self).size() + 1 }
   tested claim if succeeds {
@@ -88,7 +88,7 @@ pub fn KeyedQueue.add(edit self, key: K, take priority: P, take payload: V) fail
 
 // Raises or lowers a key's priority, in amortised logarithmic time. The entry keeps its arrival, so
 // among those with its new priority it leaves before any that were added after it.
-pub fn KeyedQueue.reprioritise(edit self, key: K, take priority: P) fails Refusal {
+pub inline fn KeyedQueue.reprioritise(edit self, key: K, take priority: P) fails Refusal {
   tested claim fails == (not (old self).has(key) or old priority != old priority)
   tested claim if fails { identical(self, old self) } else { @size() == (old self).size() }
   tested claim if succeeds and (old self).stored(key) is some(before) {
@@ -107,7 +107,7 @@ pub fn KeyedQueue.reprioritise(edit self, key: K, take priority: P) fails Refusa
 
 // Adds an entry if its key is new. Otherwise it replaces that key's priority and payload, and the
 // entry keeps its arrival. The only refusal is `:unordered_priority`.
-pub fn KeyedQueue.add_or_update(edit self, key: K, take priority: P, take payload: V)
+pub inline fn KeyedQueue.add_or_update(edit self, key: K, take priority: P, take payload: V)
     fails Refusal {
   tested claim fails == (old priority != old priority)
   tested claim if fails {
@@ -139,7 +139,7 @@ pub fn KeyedQueue.add_or_update(edit self, key: K, take priority: P, take payloa
 }
 
 // Takes the first entry out of the queue, in amortised logarithmic time.
-pub fn KeyedQueue.pop(edit self) -> Entry<K, P, V>? {
+pub inline fn KeyedQueue.pop(edit self) -> Entry<K, P, V>? {
   tested claim if result is some(entry) {
     @has_lost_only(entry, old self)
   } else {
@@ -151,7 +151,7 @@ pub fn KeyedQueue.pop(edit self) -> Entry<K, P, V>? {
 
 // Takes a key's entry out of the queue, in amortised logarithmic time. Returns none if the key
 // isn't in the queue.
-pub fn KeyedQueue.cancel(edit self, key: K) -> Entry<K, P, V>? {
+pub inline fn KeyedQueue.cancel(edit self, key: K) -> Entry<K, P, V>? {
   tested claim result?.key == if (old self).has(key) { some(key) } else { none }
   tested claim if result is some(entry) {
     @has_lost_only(entry, old self)
@@ -164,12 +164,15 @@ pub fn KeyedQueue.cancel(edit self, key: K) -> Entry<K, P, V>? {
 
 fn KeyedQueue.position(self, key: K) -> u32? { u32(try @payloads.position(key)) }
 
-fn KeyedQueue.remove_at(edit self, at: u32) -> Entry<K, P, V> {
+inline fn KeyedQueue.remove_at(edit self, at: u32) -> Entry<K, P, V> {
   tested claim result.key == (old @payloads).key_at(at) and @has_lost_only(result, old self)
 
+  // In this order, the key comes from memory while the heap works, and the next row while the Map
+  // does.
   key = copy @payloads.key_at(at)
+  priority = @ranking.remove(at)
   payload = @payloads.swap_remove(key) else panic("a key that was just read is in the map")
-  Entry { key, priority: @ranking.remove(at), payload }
+  Entry { key, priority, payload }
 }
 
 fn KeyedQueue.view_at(self, at: u32) -> EntryView<K, P, V> {
