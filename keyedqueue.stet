@@ -84,6 +84,7 @@ pub inline fn KeyedQueue.add(edit self, key: K, take priority: P, take payload: 
   end = @payloads.size
   if @payloads.position_or_insert(key, payload) != end { fail :duplicate_key }
   @ranking.push(priority)
+  grow_early(edit @payloads)
 }
 
 // Raises or lowers a key's priority, in amortised logarithmic time. The entry keeps its arrival, so
@@ -135,6 +136,7 @@ pub inline fn KeyedQueue.add_or_update(edit self, key: K, take priority: P, take
   } else {
     @payloads[key] = payload
     @ranking.push(priority)
+    grow_early(edit @payloads)
   }
 }
 
@@ -181,6 +183,12 @@ fn KeyedQueue.view_at(self, at: u32) -> EntryView<K, P, V> {
     priority: @ranking.priority_at(at),
     payload: @payloads.value_at(at),
   }
+}
+
+// A Map's table doubles at each power of two, and slows down as it gets close to one. This has a
+// large one double three quarters of the way there.
+inline fn grow_early<K: Key, V>(edit map: Map<K, V>) {
+  if map.size % (3 * 1024) == 0 and (map.size / 3).is_power_of_two() { map.reserve(map.size / 2) }
 }
 
 // A NaN is neither before nor after anything, so in the heap it would put other entries out of
