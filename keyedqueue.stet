@@ -30,10 +30,10 @@ pub type KeyedQueue<K: Key + Copy + Owned, P: Ordered + Owned, V: Owned> {
   payloads: Map<K, V>,
   ranking: Ranking<P>,
 }
-  tested claim @payloads.size == @ranking.size()
+  claim @payloads.size == @ranking.size()
 
 pub fn KeyedQueue.new() -> KeyedQueue<K, P, V> {
-  tested claim result.size() == 0 and every key: K { result.stored(key) is none }
+  claim result.size() == 0 and every key: K { result.stored(key) is none }
 
   KeyedQueue { payloads: Map(), ranking: Ranking.new() }
 }
@@ -43,7 +43,7 @@ pub fn KeyedQueue.size(self) -> Size { @payloads.size }
 pub fn KeyedQueue.is_empty(self) -> Bool { @payloads.is_empty() }
 
 pub fn KeyedQueue.has(self, key: K) -> Bool {
-  tested claim result == (@stored(key) is not none)
+  claim result == (@stored(key) is not none)
 
   @payloads.has(key)
 }
@@ -51,30 +51,28 @@ pub fn KeyedQueue.has(self, key: K) -> Bool {
 // Returns a key's entry, or none if the key isn't in the queue.
 pub fn KeyedQueue.get(self, key: K) -> EntryView<K, P, V>? {
   from self
-  tested claim (result is not none) == @has(key)
-  tested claim if result is some(view) {
-    view.key == key and @holds(key, view.priority, view.payload)
-  }
+  claim (result is not none) == @has(key)
+  claim if result is some(view) { view.key == key and @holds(key, view.priority, view.payload) }
 
   @view_at(try @position(key))
 }
 
 // Returns the entry that's next to leave, in constant time.
 pub inline fn KeyedQueue.peek(self) -> EntryView<K, P, V>? {
-  tested claim if result is some(view) { @holds(view.key, view.priority, view.payload) }
+  claim if result is some(view) { @holds(view.key, view.priority, view.payload) }
 
   @view_at(try @ranking.first())
 }
 
 // Adds an entry behind all those with the same priority, in amortised constant time.
 pub inline fn KeyedQueue.add(edit self, key: K, take priority: P, take payload: V) fails Refusal {
-  tested claim fails == ((old self).has(key) or old priority != old priority)
-  tested claim if fails { identical(self, old self) } else { @size() == (old self).size() + 1 }
-  tested claim if succeeds {
+  claim fails == ((old self).has(key) or old priority != old priority)
+  claim if fails { identical(self, old self) } else { @size() == (old self).size() + 1 }
+  claim if succeeds {
     @holds(key, old priority, old payload) and @arrived_last(key)
   }
 
-  tested claim every other: K {
+  claim every other: K {
     other == key or identical(@stored(other), (old self).stored(other))
   }
 
@@ -90,13 +88,13 @@ pub inline fn KeyedQueue.add(edit self, key: K, take priority: P, take payload: 
 // Raises or lowers a key's priority, in amortised logarithmic time. The entry keeps its arrival, so
 // among those with its new priority it leaves before any that were added after it.
 pub inline fn KeyedQueue.reprioritise(edit self, key: K, take priority: P) fails Refusal {
-  tested claim fails == (not (old self).has(key) or old priority != old priority)
-  tested claim if fails { identical(self, old self) } else { @size() == (old self).size() }
-  tested claim if succeeds and (old self).stored(key) is some(before) {
+  claim fails == (not (old self).has(key) or old priority != old priority)
+  claim if fails { identical(self, old self) } else { @size() == (old self).size() }
+  claim if succeeds and (old self).stored(key) is some(before) {
     identical(@stored(key), some(Stored { ..before, priority: old priority }))
   }
 
-  tested claim every other: K {
+  claim every other: K {
     other == key or identical(@stored(other), (old self).stored(other))
   }
 
@@ -110,21 +108,17 @@ pub inline fn KeyedQueue.reprioritise(edit self, key: K, take priority: P) fails
 // entry keeps its arrival. The only refusal is `:unordered_priority`.
 pub inline fn KeyedQueue.add_or_update(edit self, key: K, take priority: P, take payload: V)
     fails Refusal {
-  tested claim fails == (old priority != old priority)
-  tested claim if fails {
-    identical(self, old self)
-  } else {
-    @holds(key, old priority, old payload)
-  }
+  claim fails == (old priority != old priority)
+  claim if fails { identical(self, old self) } else { @holds(key, old priority, old payload) }
 
-  tested claim if succeeds {
+  claim if succeeds {
     match (old self).stored(key) {
       some(before) => @stored(key)?.arrival == before.arrival
       none => @arrived_last(key)
     }
   }
 
-  tested claim every other: K {
+  claim every other: K {
     other == key or identical(@stored(other), (old self).stored(other))
   }
 
@@ -142,7 +136,7 @@ pub inline fn KeyedQueue.add_or_update(edit self, key: K, take priority: P, take
 
 // Takes the first entry out of the queue, in amortised logarithmic time.
 pub inline fn KeyedQueue.pop(edit self) -> Entry<K, P, V>? {
-  tested claim if result is some(entry) {
+  claim if result is some(entry) {
     @has_lost_only(entry, old self)
   } else {
     identical(self, old self)
@@ -154,8 +148,8 @@ pub inline fn KeyedQueue.pop(edit self) -> Entry<K, P, V>? {
 // Takes a key's entry out of the queue, in amortised logarithmic time. Returns none if the key
 // isn't in the queue.
 pub inline fn KeyedQueue.cancel(edit self, key: K) -> Entry<K, P, V>? {
-  tested claim result?.key == if (old self).has(key) { some(key) } else { none }
-  tested claim if result is some(entry) {
+  claim result?.key == if (old self).has(key) { some(key) } else { none }
+  claim if result is some(entry) {
     @has_lost_only(entry, old self)
   } else {
     identical(self, old self)
@@ -167,7 +161,7 @@ pub inline fn KeyedQueue.cancel(edit self, key: K) -> Entry<K, P, V>? {
 fn KeyedQueue.position(self, key: K) -> u32? { u32(try @payloads.position(key)) }
 
 inline fn KeyedQueue.remove_at(edit self, at: u32) -> Entry<K, P, V> {
-  tested claim result.key == (old @payloads).key_at(at) and @has_lost_only(result, old self)
+  claim result.key == (old @payloads).key_at(at) and @has_lost_only(result, old self)
 
   // In this order, the key comes from memory while the heap works, and the next row while the Map
   // does.

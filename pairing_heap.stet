@@ -31,6 +31,7 @@ pub inline fn PairingHeap.first(self) -> u32? {
 // Adds a node at the end of the list.
 pub fn PairingHeap.push(edit self, take rank: Rank<P>) {
   require @ranks.size < nowhere
+  claim identical(@ranks, old @ranks + [old rank])
 
   at = u32(@ranks.size)
   @ranks.push(rank)
@@ -41,6 +42,7 @@ pub fn PairingHeap.push(edit self, take rank: Rank<P>) {
 // Removes the node at the end of the list, and returns its rank.
 pub fn PairingHeap.remove_last(edit self) -> Rank<P> {
   require not @ranks.is_empty()
+  claim identical(old @ranks, @ranks + [result])
 
   last = u32(@ranks.size - 1)
   if last == @root {

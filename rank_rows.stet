@@ -13,13 +13,56 @@ pub data RankRows<P: Ordered + Owned> { priorities: List<P> = [], arrivals: List
 
 pub fn RankRows.new() -> RankRows<P> { RankRows {} }
 
-pub inline fn RankRows.push(edit self, take rank: Rank<P>) {
-  @arrivals.push(rank.arrival)
-  @priorities.push(take rank.priority)
+// Moves the first `row_size` of `ranks` into a new row.
+pub fn RankRows.push_row(edit self, edit ranks: List<Rank<P>>) {
+  require ranks.size >= row_size, @priorities.size == @arrivals.size
+  spec start = old @priorities.size
+
+  claim @priorities.size == @arrivals.size == start + row_size
+  claim identical(ranks, (old ranks)[row_size..])
+  claim @starts_with(old self)
+  claim every at in start..start + row_size { @holds(at, (old ranks)[at - start]) }
+
+  // A rank can't be copied, and is only cheap to move out of the end of a list.
+  ranks.reverse()
+  for moved in 0..row_size {
+    invariant @priorities.size == @arrivals.size == start + moved
+    invariant ranks.size == old ranks.size - moved
+    invariant every at in 0..ranks.size {
+      identical(ranks[at], (old ranks)[old ranks.size - 1 - at])
+    }
+
+    invariant @starts_with(old self)
+    invariant every at in start..start + moved { @holds(at, (old ranks)[at - start]) }
+
+    Rank { priority, arrival } = ranks.pop() else panic("there are enough for a row")
+    @priorities.push(priority)
+    @arrivals.push(arrival)
+  }
+
+  ranks.reverse()
 }
 
-pub inline fn RankRows.pop(edit self) -> Rank<P>? {
-  Rank { priority: try @priorities.pop(), arrival: try @arrivals.pop() }
+// Moves the last row into `ranks`.
+pub fn RankRows.pop_row(edit self, edit ranks: List<Rank<P>>) {
+  require ranks.is_empty(), @priorities.size == @arrivals.size >= row_size
+  spec end = old @priorities.size
+
+  claim @priorities.size == @arrivals.size == end - row_size and ranks.size == row_size
+  claim (old self).starts_with(self)
+  claim every at in 0..row_size { (old self).holds(end - row_size + at, ranks[at]) }
+
+  for moved in 0..row_size {
+    invariant @priorities.size == @arrivals.size == end - moved and ranks.size == moved
+    invariant (old self).starts_with(self)
+    invariant every at in 0..moved { (old self).holds(end - 1 - at, ranks[at]) }
+
+    priority = @priorities.pop() else panic("there's a whole row")
+    arrival = @arrivals.pop() else panic("there's a whole row")
+    ranks.push(Rank { priority, arrival })
+  }
+
+  ranks.reverse()
 }
 
 // This reads the arrival only for a tie, which usually saves a wait for memory.
@@ -59,4 +102,16 @@ simd fn find_first<P: Ordered + Owned>(priorities: [P], arrivals: [Int]) -> Int 
   }
 
   masks.bitmask_x32(at => arrivals[at] == earliest).trailing_zeros()
+}
+
+// The claims above are written in these terms.
+
+pub spec fn RankRows.holds(self, at: Int, rank: Rank<P>) -> Bool {
+  identical(@priorities[at], rank.priority) and @arrivals[at] == rank.arrival
+}
+
+pub spec fn RankRows.starts_with(self, other: RankRows<P>) -> Bool {
+  every at in 0..other.priorities.size {
+    identical(@priorities[at], other.priorities[at]) and @arrivals[at] == other.arrivals[at]
+  }
 }

@@ -6,8 +6,8 @@ fn agrees_with_plain_search<P: Ordered + Owned + Copy>(seed: u32, choices: [P]) 
   rng.shuffle(edit arrivals)
   ranks = arrivals.map(arrival => Rank<P> { priority: choices[rng.below(choices.size)], arrival })
 
-  var rows = RankRows<P>.new()
-  for rank in ranks { rows.push(rank) }
+  var rows = RankRows<P>.new(), rest = copy ranks
+  for _ in 0..3 { rows.push_row(edit rest) }
 
   pairs = ranks.map(rank => (copy rank.priority, rank.arrival))
   for row in 0..3 {
@@ -15,8 +15,12 @@ fn agrees_with_plain_search<P: Ordered + Owned + Copy>(seed: u32, choices: [P]) 
   }
 
   for at, pair in pairs { expect rows.comes_before(at, ranks[0]) == (pair < pairs[0]) }
-  for rank in reverse ranks { expect rows.pop() == rank }
-  expect rows.pop() is none
+  for row in reverse 0..3 {
+    rows.pop_row(edit rest)
+    expect rest.take() == ranks.chunk(row, row_size)
+  }
+
+  expect rows.priorities.is_empty() and rows.arrivals.is_empty()
 }
 
 test "a row's first rank is found among few ties or many" (seed: u32, highest: u8) {

@@ -37,12 +37,12 @@ pub type Ranking<P: Ordered + Owned> {
   ungrouped: RankStack<P, max_ungrouped>,  // The entries after the last group.
   next_arrival: Int,
 }
-  tested claim @heap.ranks.size == @leaders.size
-  tested claim @rows.priorities.size == @rows.arrivals.size == @leaders.size * row_size
-  tested claim every at in 0..@size() { @rank_at(at).arrival < @next_arrival }
+  claim @heap.ranks.size == @leaders.size
+  claim @rows.priorities.size == @rows.arrivals.size == @leaders.size * row_size
+  claim every at in 0..@size() { @rank_at(at).arrival < @next_arrival }
 
 pub fn Ranking.new() -> Ranking<P> {
-  tested claim result.size() == 0
+  claim result.size() == 0
 
   Ranking {
     heap: PairingHeap.new(),
@@ -79,9 +79,9 @@ pub inline fn Ranking.priority_at(self, at: u32) -> read P {
 
 // Adds an entry at the end of the list, as the latest arrival.
 pub inline fn Ranking.push(edit self, take priority: P) {
-  tested claim @size() == (old self).size() + 1
-  tested claim identical(@rank_at(@size() - 1).priority, old priority)
-  tested claim every other in 0..@size() - 1 {
+  claim @size() == (old self).size() + 1
+  claim identical(@rank_at(@size() - 1).priority, old priority)
+  claim every other in 0..@size() - 1 {
     identical(@rank_at(other), (old self).rank_at(other))
       and @rank_at(other).arrival < @rank_at(@size() - 1).arrival
   }
@@ -93,9 +93,9 @@ pub inline fn Ranking.push(edit self, take priority: P) {
 
 // Changes an entry's priority. It keeps its arrival and its position.
 pub inline fn Ranking.set_priority(edit self, at: u32, take priority: P) {
-  tested claim @size() == (old self).size()
-  tested claim identical(@rank_at(at), Rank { ..(old self).rank_at(at), priority: old priority })
-  tested claim every other in 0..@size() {
+  claim @size() == (old self).size()
+  claim identical(@rank_at(at), Rank { ..(old self).rank_at(at), priority: old priority })
+  claim every other in 0..@size() {
     other == at or identical(@rank_at(other), (old self).rank_at(other))
   }
 
@@ -104,9 +104,9 @@ pub inline fn Ranking.set_priority(edit self, at: u32, take priority: P) {
 
 // Removes an entry and returns its priority. The list's last entry moves into its place.
 pub inline fn Ranking.remove(edit self, at: u32) -> P {
-  tested claim @size() == (old self).size() - 1
-  tested claim identical(result, (old self).rank_at(at).priority)
-  tested claim every other in 0..@size() {
+  claim @size() == (old self).size() - 1
+  claim identical(result, (old self).rank_at(at).priority)
+  claim every other in 0..@size() {
     identical(@rank_at(other), (old self).rank_at(if other == at { @size() } else { other }))
   }
 
@@ -124,6 +124,13 @@ pub inline fn Ranking.remove(edit self, at: u32) -> P {
 // heap only has work to do if the entry was the leader or becomes it.
 inline fn Ranking.update(edit self, at: u32, edit priority: P, arrival: Int?) {
   proved require if arrival is some(given) { given < @next_arrival }
+  claim at < @size() == (old self).size() and @next_arrival == old @next_arrival
+  claim identical(priority, (old self).rank_at(at).priority)
+  claim identical(@rank_at(at).priority, old priority)
+  claim @rank_at(at).arrival == (arrival else (old self).rank_at(at).arrival)
+  claim every other in 0..@size() {
+    other == at or identical(@rank_at(other), (old self).rank_at(other))
+  }
 
   group = at / group_size
   if group >= @leaders.size {
@@ -165,16 +172,11 @@ inline fn Ranking.update(edit self, at: u32, edit priority: P, arrival: Int?) {
 }
 
 fn Ranking.make_group(edit self) {
+  claim @has_same_ranks(old self)
+
   @ungrouped.edit_from(0, (edit ranks) => {
-    // A rank can't be copied, and is only cheap to move out of the end of a list.
-    ranks.reverse()
-    for _ in 0..row_size {
-      @rows.push(ranks.pop() else panic("there are enough for a group"))
-    }
-
-    var rank = ranks.pop() else panic("there are enough for a group")
-    ranks.reverse()
-
+    @rows.push_row(edit ranks)
+    var rank = ranks.remove(0)
     @leaders.push(choose_leader(edit @rows, @leaders.size, edit rank))
     @heap.push(rank)
   })
@@ -182,15 +184,14 @@ fn Ranking.make_group(edit self) {
 
 fn Ranking.break_last_group(edit self) {
   require @ungrouped.ranks.is_empty()
+  claim @has_same_ranks(old self)
 
   leader = @leaders.pop() else panic("there's an entry to remove")
   @ungrouped.edit_from(0, (edit ranks) => {
     var rank = @heap.remove_last()
     exchange(edit @rows, @leaders.size, leader, edit rank)
-
+    @rows.pop_row(edit ranks)
     ranks.push(rank)
-    for _ in 0..row_size { ranks.push(@rows.pop() else panic("every group has a row")) }
-    ranks.reverse()
   })
 }
 
@@ -246,4 +247,9 @@ pub spec fn Ranking.rank_at(self, at: Int) -> Rank<P> {
 
   place = group * row_size + if member == last_member { Int(@leaders[group]) } else { member }
   Rank { priority: @rows.priorities[place], arrival: @rows.arrivals[place] }
+}
+
+spec fn Ranking.has_same_ranks(self, before: Ranking<P>) -> Bool {
+  @size() == before.size()
+    and every at in 0..@size() { identical(@rank_at(at), before.rank_at(at)) }
 }
