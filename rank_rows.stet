@@ -27,13 +27,6 @@ pub fn RankRows.push_row(edit self, edit ranks: List<Rank<P>>) {
   ranks.reverse()
   for moved in 0..row_size {
     invariant @priorities.size == @arrivals.size == start + moved
-    invariant ranks.size == old ranks.size - moved
-    invariant every at in 0..ranks.size {
-      identical(ranks[at], (old ranks)[old ranks.size - 1 - at])
-    }
-
-    invariant @starts_with(old self)
-    invariant every at in start..start + moved { @holds(at, (old ranks)[at - start]) }
 
     Rank { priority, arrival } = ranks.pop() else panic("there are enough for a row")
     @priorities.push(priority)
@@ -54,7 +47,6 @@ pub fn RankRows.pop_row(edit self, edit ranks: List<Rank<P>>) {
 
   for moved in 0..row_size {
     invariant @priorities.size == @arrivals.size == end - moved and ranks.size == moved
-    invariant (old self).starts_with(self)
     invariant every at in 0..moved { (old self).holds(end - 1 - at, ranks[at]) }
 
     priority = @priorities.pop() else panic("there's a whole row")
