@@ -1,6 +1,9 @@
 # Notes
 
 ## Open questions
+- Does "on a pairing heap" mean a node for each entry? For speed, a node stands for a fixed group of
+  33 entries, and is ranked by the first of them. Up to 37 more wait outside the heap until they fill
+  a group. It's still a two-pass pairing heap that orders the groups and gives the time bounds.
 - Which end of the ordering is urgent? SPEC.md says "sorted by priority", so the lowest priority
   leaves first, as a route planner needs.
 - What if a priority has no consistent ordering? SPEC.md leaves that to the user, but one NaN would

@@ -1,7 +1,8 @@
 # keyedqueue
 
 A priority queue whose entries can be reprioritised or cancelled by key. The lowest priority leaves
-first, and ties leave in the order that they arrived. It's built on a pairing heap.
+first, and ties leave in the order that they arrived. It's built on a pairing heap, in which each node
+stands for a group of 33 entries (ranking.stet).
 
 Add it to your project with `stet add DIR my/keyedqueue`, where DIR is this folder.
 
@@ -47,13 +48,28 @@ An entry has a `key`, a `priority` and a `payload`. `peek` and `get` lend them, 
   that is or contains NaN is refused with `:unordered_priority`.
 - **A refused call changes nothing** in the queue. It drops the payload that it was given, so if
   yours can't be copied, ask `has` before you `add`.
-- **An occasional call is slow.** The first `pop` after a million `add`s may visit all of them.
+- **An occasional call is slow.** The first `pop` after a million `add`s may visit every group.
 - **Memory** is reused as entries leave, and is freed when the queue is dropped. Like a Map, a queue
   holds up to 2^32 - 1 entries.
 
-With a million random Int priorities, `add` took about 0.1 µs, `pop` 1.4 µs, and `reprioritise` or
-`cancel` 0.3 to 0.5 µs. With ten thousand, `pop` took 0.2 µs. To measure your own machine:
+## Speed
+
+With a million random Int priorities, `add` took about 0.1 µs, `pop` 0.4 µs, and `reprioritise` or
+`cancel` 0.2 to 0.3 µs. To measure your own machine:
 `stet build bench/main.stet -o tmp/bench && tmp/bench 1000000`.
+
+bench/loads.stet has three whole callers. These figures include the callers' own work and data, and
+each range runs from a quiet machine to a busy one.
+
+| Load | Time | Peak memory |
+|-|-|-|
+| `route`: three searches of a grid of four million junctions | 1.6 to 2.9 s | 32 MB |
+| `scheduler`: a million jobs, through five million steps | 2.4 to 4.2 s | 69 MB |
+| `triage`: 100,000 waiting, through four days of two million arrivals | 4.0 to 6.3 s | 21 MB |
+
+**A number makes the fastest priority.** A `pop` compares all the priorities in one group, which for
+Ints takes a few vector instructions. With a thousand entries, Text priorities took four or five
+times as long as F64s (bench/unusual.stet).
 
 ## What's proved
 
@@ -75,7 +91,9 @@ the demo makes with Text keys and Int or F64 priorities.
 
 - **The order in which entries leave,** and that `peek` and `pop` find an entry whenever there is
   one. Generated runs of calls are compared with a plain sorted list (tests/model.tests), and so are
-  a million entries (test/million.stet). pairing_heap.tests checks the whole tree after each step.
-- **The times.** A test counts the nodes that long runs of calls visit, against a logarithmic limit.
+  a million entries (test/million.stet). After each step, pairing_heap.tests checks the whole tree,
+  and ranking.tests checks where each entry is kept and which is first.
+- **The times.** A test counts the nodes that long runs of the heap's calls visit, against a
+  logarithmic limit. It leaves out the work within a group, which the group's size limits.
 - **Which reason a refusal gives.**
 - **That calls end, and don't panic.** Each link between nodes is checked to be in range at run time.
