@@ -12,7 +12,6 @@
 //
 //     members  a b C d e    =>    node  C    row  a b e d
 
-import hint
 import ./pairing_heap { PairingHeap }
 import ./rank { Rank }
 import ./rank_rows { RankRows, row_size }
@@ -197,13 +196,7 @@ fn Ranking.break_last_group(edit self) {
 
 // Where the rank of a member other than the leader is kept.
 inline fn place_in_rows(group: Int, member: Int, leader: Member) -> Int {
-  if member == last_member {
-    // As a branch, this lets the row be fetched before the leader is known.
-    hint.cold_path()
-    return group * row_size + leader
-  }
-
-  group * row_size + member
+  group * row_size + if member == last_member { Int(leader) } else { member }
 }
 
 // Given the last member's rank, swaps it for that of `member`. Doing so again swaps them back.
