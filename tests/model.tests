@@ -2,56 +2,90 @@
 import keyedqueue { Entry, EntryView, KeyedQueue, Refusal }
 import random
 
-type Queue = KeyedQueue<Int, Int, Int>
-type Item = Entry<Int, Int, Int>
+// The entries in the order that they arrived. A payload is the number of the step that gave it.
+type Model<K: Key + Copy + Owned, P: Ordered + Copy + Owned> { items: List<Entry<K, P, Int>> = [] }
 
-// The entries in the order that they arrived.
-type Model { items: List<Item> = [] }
-
-fn Model.position(self, key: Int) -> Int? { @items.find_where(item => item.key == key) }
+fn Model.position(self, key: K) -> Int? { @items.find_where(item => item.key == key) }
 
 // The sort is stable, so ties stay in arrival order.
-fn Model.sorted(self) -> List<Item> { @items.sorted_by(item => item.priority) }
+fn Model.sorted(self) -> List<Entry<K, P, Int>> {
+  var items = copy @items
+  items.sort_with((a, b) => a.priority < b.priority)
+  items
+}
 
-fn Model.add(edit self, item: Item) -> Refusal? {
+fn is_nan<P: Ordered>(priority: P) -> Bool { not (priority <= priority) }
+
+fn Model.add(edit self, item: Entry<K, P, Int>) -> Refusal? {
+  if is_nan(item.priority) { return :unordered_priority }
   if @position(item.key) is not none { return :duplicate_key }
   @items.push(item)
   none
 }
 
-fn Model.reprioritise(edit self, key: Int, priority: Int) -> Refusal? {
+fn Model.reprioritise(edit self, key: K, priority: P) -> Refusal? {
+  if is_nan(priority) { return :unordered_priority }
   at = @position(key) else return :unknown_key
   @items[at].priority = priority
   none
 }
 
-fn Model.add_or_update(edit self, item: Item) {
+fn Model.add_or_update(edit self, item: Entry<K, P, Int>) -> Refusal? {
+  if is_nan(item.priority) { return :unordered_priority }
   if @position(item.key) is some(at) { @items[at] = item } else { @items.push(item) }
+  none
 }
 
-fn Model.remove(edit self, key: Int) -> Item? { @items.remove(try @position(key)) }
+fn Model.remove(edit self, key: K) -> Entry<K, P, Int>? { @items.remove(try @position(key)) }
 
-fn Model.pop(edit self) -> Item? { @remove((try @sorted().first()).key) }
-
-fn item_of(view: EntryView<Int, Int, Int>) -> Item {
-  Entry { key: view.key, priority: view.priority, payload: view.payload }
-}
+fn Model.pop(edit self) -> Entry<K, P, Int>? { @remove((try @sorted().first()).key) }
 
 fn refusal_of(call: fn() fails Refusal) -> Refusal? {
   call() catch refusal { return refusal }
   none
 }
 
-// The numbers are a key and a priority.
-type Step<N> = add(N, N) | reprioritise(N, N) | add_or_update(N, N) | pop | cancel(N) | get(N)
+type Step<K, P> = add(K, P) | reprioritise(K, P) | add_or_update(K, P) | pop | cancel(K) | get(K)
 
-// Takes each step in both, and then empties the queue. A payload is the number of its step.
-fn agrees_with_model(steps: [Step<Int>]) {
-  var queue = Queue.new(), model = Model {}
+// A payload that carries a step's number. A ticket can't be copied or compared.
+trait Numbered {
+  with_number(number: Int) -> Self
+  number(self) -> Int
+}
+
+unique type Ticket { printed: Text }
+
+Int is Numbered {
+  fn with_number(number: Int) -> Int { number }
+  fn number(self) -> Int { self }
+}
+
+Ticket is Numbered {
+  fn with_number(number: Int) -> Ticket { Ticket { printed: "{number}" } }
+  fn number(self) -> Int { @printed.to_int() else panic("a ticket has a number on it") }
+}
+
+fn item_taken<K: Copy, P: Copy, V: Numbered>(entry: Entry<K, P, V>?) -> Entry<K, P, Int>? {
+  entry.map(it => Entry { key: it.key, priority: it.priority, payload: it.payload.number() })
+}
+
+fn item_shown<K: Copy, P: Copy, V: Numbered>(view: EntryView<K, P, V>?) -> Entry<K, P, Int>? {
+  view.map(it => Entry<K, P, Int> {
+    key: it.key,
+    priority: it.priority,
+    payload: it.payload.number(),
+  })
+}
+
+// Takes each step in both, and then empties the queue. Returns the most entries that it held.
+fn agrees_with_model<K: Key + Copy + Owned, P: Ordered + Copy + Owned, V: Numbered + Owned>(
+  steps: [Step<K, P>],
+) -> ignorable Int {
+  var queue = KeyedQueue<K, P, V>.new(), model = Model<K, P> {}, most_entries = 0
   for payload, step in steps {
     match step {
       :add(key, priority) => {
-        refusal = refusal_of(() => queue.add(key, priority, payload))
+        refusal = refusal_of(() => queue.add(key, priority, V.with_number(payload)))
         expect refusal == model.add(Entry { key, priority, payload })
       }
       :reprioritise(key, priority) => {
@@ -59,45 +93,53 @@ fn agrees_with_model(steps: [Step<Int>]) {
         expect refusal == model.reprioritise(key, priority)
       }
       :add_or_update(key, priority) => {
-        queue.add_or_update(key, priority, payload)
-        model.add_or_update(Entry { key, priority, payload })
+        refusal = refusal_of(() => queue.add_or_update(key, priority, V.with_number(payload)))
+        expect refusal == model.add_or_update(Entry { key, priority, payload })
       }
-      :pop => expect queue.pop() == model.pop()
-      :cancel(key) => expect queue.cancel(key) == model.remove(key)
+      :pop => expect item_taken(queue.pop()) == model.pop()
+      :cancel(key) => expect item_taken(queue.cancel(key)) == model.remove(key)
       :get(key) => {
         expected = model.position(key).map(at => model.items[at])
-        expect queue.get(key).map(item_of) == expected
+        expect item_shown(queue.get(key)) == expected
         expect queue.has(key) == (expected is not none)
       }
     }
 
     expect queue.size() == model.items.size and queue.is_empty() == model.items.is_empty()
-    expect queue.peek().map(item_of) == model.sorted().first()
+    expect item_shown(queue.peek()) == model.sorted().first()
+    most_entries = max(most_entries, queue.size())
   }
 
-  for item in model.sorted() { expect queue.pop() == item }
+  for item in model.sorted() { expect item_taken(queue.pop()) == item }
   expect queue.pop() is none
+  most_entries
+}
+
+fn Step.map<K, P, NewKey, NewPriority>(
+  self,
+  key_of: fn(K) -> NewKey,
+  priority_of: fn(P) -> NewPriority,
+) -> Step<NewKey, NewPriority> {
+  match self {
+    :add(key, priority) => :add(key_of(key), priority_of(priority))
+    :reprioritise(key, priority) => :reprioritise(key_of(key), priority_of(priority))
+    :add_or_update(key, priority) => :add_or_update(key_of(key), priority_of(priority))
+    :pop => :pop
+    :cancel(key) => :cancel(key_of(key))
+    :get(key) => :get(key_of(key))
+  }
 }
 
 // With so few numbers, steps often share a key or a priority.
 type Small = Int where 0 <= it <= 5
 
-fn widened(step: Step<Small>) -> Step<Int> {
-  match step {
-    :add(key, priority) => :add(key, priority)
-    :reprioritise(key, priority) => :reprioritise(key, priority)
-    :add_or_update(key, priority) => :add_or_update(key, priority)
-    :pop => :pop
-    :cancel(key) => :cancel(key)
-    :get(key) => :get(key)
-  }
+test "short runs agree with a sorted list" (steps: List<Step<Small, Small>>) {
+  agrees_with_model<Int, Int, Int>(
+    steps.map(step => step.map(key => Int(key), priority => Int(priority)))
+  )
 }
 
-test "short runs agree with a sorted list" (steps: List<Step<Small>>) {
-  agrees_with_model(steps.map(widened))
-}
-
-fn random_step(edit rng: random.Rng, keys: Int, priorities: Int) -> Step<Int> {
+fn random_step(edit rng: random.Rng, keys: Int, priorities: Int) -> Step<Int, Int> {
   key = rng.below(keys)
   priority = rng.below(priorities)
   match rng.below(14) {
@@ -114,13 +156,13 @@ fn random_step(edit rng: random.Rng, keys: Int, priorities: Int) -> Step<Int> {
 test "long runs agree with a sorted list" (seed: u32, has_many_ties: Bool) {
   var rng = random.new(seed)
   priorities = if has_many_ties { 3 } else { 1000 }
-  agrees_with_model(List.filled_by(600, _ => random_step(edit rng, 100, priorities)))
+  agrees_with_model<Int, Int, Int>(List.filled_by(600, _ => random_step(edit rng, 100, priorities)))
 }
 
 // Adds `size` entries, keeps about that many waiting through a mix of calls, and takes them all.
 // Each priority is up to `spread` after a time that rises by `pace` with each step.
-fn steady_load(size: Int, spread: Int, pace: Int) -> List<Step<Int>> {
-  var rng = random.new(1), steps = List<Step<Int>>()
+fn steady_load(size: Int, spread: Int, pace: Int) -> List<Step<Int, Int>> {
+  var rng = random.new(1), steps = List<Step<Int, Int>>()
   for key in 0..4 * size {
     steps.push(:add(key, key * pace + rng.below(spread)))
     if key < size { continue }
@@ -133,9 +175,77 @@ fn steady_load(size: Int, spread: Int, pace: Int) -> List<Step<Int>> {
 }
 
 test "a scheduler's load agrees with a sorted list" {
-  agrees_with_model(steady_load(size: 300, spread: 3000, pace: 10))
+  agrees_with_model<Int, Int, Int>(steady_load(size: 300, spread: 3000, pace: 10))
 }
 
 test "a triage desk's load agrees with a sorted list" {
-  agrees_with_model(steady_load(size: 300, spread: 5, pace: 0))
+  agrees_with_model<Int, Int, Int>(steady_load(size: 300, spread: 5, pace: 0))
+}
+
+// Fills the queue, and then takes entries out faster than they come, so that groups are made and
+// broken up. The queue has to hold four groups of 33, or its heap would have little to do.
+fn agrees_for_types<K: Key + Copy + Owned, P: Ordered + Copy + Owned>(
+  seed: u32,
+  key_of: fn(Int) -> K,
+  priorities: [P],
+) {
+  keys = 200
+  var rng = random.new(seed), steps = List<Step<Int, Int>>()
+  for key in 0..keys { steps.push(:add(key, rng.below(priorities.size))) }
+  for _ in 0..150 {
+    steps.push(random_step(edit rng, keys, priorities.size))
+    steps.push(if rng.below(2) == 0 { :pop } else { :cancel(rng.below(keys)) })
+  }
+
+  typed = steps.map(step => step.map(key_of, choice => copy priorities[choice]))
+  expect agrees_with_model<K, P, Ticket>(typed) >= 4 * 33 + 5
+}
+
+const nan = 0.0 / 0.0
+
+// The two zeros tie, and NaN is refused.
+const odd_floats: List<F64> = [
+  nan,
+  -F64.infinity(),
+  -F64.max_value(),
+  -1.5,
+  -5e-324,
+  -0.0,
+  0.0,
+  5e-324,
+  0.1,
+  1.0,
+  1.0 + F64.epsilon(),
+  1e18,
+  F64.max_value(),
+  F64.infinity(),
+]
+
+const odd_texts: List<Text> = ["", " ", "B", "a", "a ", "ab", "b", "é", "z".repeat(40)]
+
+fn name_of(key: Int) -> Text { "patient number {key} of the day" }
+
+test "float priorities agree with a sorted list" (seed: u32, has_many_ties: Bool) {
+  others = List.filled_by(if has_many_ties { 0 } else { 200 }, n => F64(n - 100) / 7.0)
+  agrees_for_types(seed, name_of, odd_floats + others)
+}
+
+test "tuple priorities agree with a sorted list" (seed: u32) {
+  levels = [Int.min_value(), 0, Int.max_value()]
+  priorities = levels.flat_map(level => odd_floats.map(distance => (level, distance)))
+  agrees_for_types(seed, key => (key % 7, name_of(key / 7)), priorities)
+}
+
+test "text priorities agree with a sorted list" (seed: u32) {
+  agrees_for_types(seed, key => u8(key), odd_texts)
+}
+
+data Urgency { ward: Text, score: F64 }
+Urgency is Ordered
+
+data Bed { floor: Int, number: Int }
+
+test "record priorities agree with a sorted list" (seed: u32) {
+  priorities = odd_texts.flat_map(ward => odd_floats.map(score => Urgency { ward, score }))
+  agrees_for_types(seed, key => Bed { floor: key / 10, number: key % 10 }, priorities)
 }
