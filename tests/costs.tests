@@ -1,0 +1,137 @@
+// Limits the work of the queue's own calls, including all that they do in groups and in the Map.
+//
+// In a test, a limit on CPU time goes by a count of calls and loop passes, and not by a clock. So
+// these tests give the same answer on any machine. Each limit is a fifth to a third over the most
+// that was counted when it was set.
+import keyedqueue { KeyedQueue }
+import random
+import sim
+import tasks
+
+type Queue = KeyedQueue<Int, Int, Int>
+
+// How the priorities go as time passes.
+type Pattern = rising | falling | tied | zigzag | scattered
+
+// A queue whose keys start as the numbers from 0 to `size`.
+type Load { queue: Queue, pattern: Pattern, rng: random.Rng, time: Int = 0 }
+
+fn Load.new(size: Int, pattern: Pattern) -> Load {
+  var load = Load { queue: Queue.new(), pattern, rng: random.new(1) }
+  for key in 0..size { load.add(key) }
+  load
+}
+
+fn Load.next_priority(edit self) -> Int {
+  @time += 1
+  match @pattern {
+    :rising => @time
+    :falling => -@time
+    :tied => 0
+    :zigzag => if @time % 2 == 0 { @time } else { -@time }
+    :scattered => @rng.below(1_000_000)
+  }
+}
+
+fn Load.add(edit self, key: Int) {
+  priority = @next_priority()
+  @queue.add(key, priority, 0) catch _ { panic("{key} is a new key") }
+}
+
+// Says whether `calls` calls, which are given the numbers from 0, averaged at most `limit` units of
+// work. They're made on a copy of `start`.
+fn stays_within(limit: Int, start: Load, calls: Int, call: concurrent fn(edit Load, Int)) -> Bool {
+  tasks.isolated(limits: tasks.Limits { cpu: :total(1us * (limit * calls / 1000)) }, () => {
+    var load = copy start
+    for number in 0..calls { call(edit load, number) }
+  }) catch tasks.StopReport(_) {
+    return false
+  }
+
+  true
+}
+
+// The base 2 logarithms of the sizes that are tried.
+const log_sizes: List<Int> = [8, 11, 14]
+
+test "work that grows with the size goes over the limit" {
+  sim.allow_panics(1)
+  size = 1 << 11
+  expect not stays_within(1000, Load.new(size, :tied), size, (edit load, _) => {
+    for key in 0..size { _ = load.queue.has(key) }
+  })
+}
+
+test "peeking takes the same work at any size" {
+  size = 1 << each(log_sizes)
+  start = Load.new(size, each(Pattern.all))
+  expect stays_within(32, start, size, (edit load, _) => { _ = load.queue.peek() })
+}
+
+test "adding takes the same work at any size" {
+  size = 1 << each(log_sizes)
+  start = Load.new(0, each(Pattern.all))
+  expect stays_within(190, start, size, (edit load, key) => load.add(key))
+}
+
+// Which entry a call is about.
+type Target = first | oldest | newest | scattered
+
+// Given each number from 0 to `size`, this picks each key once, unless it picks the first.
+fn Target.key(self, queue: Queue, size: Int, number: Int) -> Int {
+  match self {
+    :first => (queue.peek() else panic("the queue isn't empty")).key
+    :oldest => number
+    :newest => size - 1 - number
+    :scattered => number * 7919 % size
+  }
+}
+
+// Most of the work is a search of one group, and the rest is in the heap.
+fn removal_limit(log_size: Int) -> Int { 550 + 30 * log_size }
+
+test "taking every entry takes logarithmic work for each" {
+  log_size = each(log_sizes)
+  size = 1 << log_size
+  start = Load.new(size, each(Pattern.all))
+  expect stays_within(removal_limit(log_size), start, size, (edit load, _) => {
+    _ = load.queue.pop()
+  })
+}
+
+test "cancelling every entry takes logarithmic work for each" {
+  (log_size, target) = (each(log_sizes), each(Target.all))
+  size = 1 << log_size
+  start = Load.new(size, each(Pattern.all))
+  expect stays_within(removal_limit(log_size), start, size, (edit load, number) => {
+    _ = load.queue.cancel(target.key(load.queue, size, number))
+  })
+}
+
+test "reprioritising or updating takes logarithmic work for each call" {
+  (log_size, target) = (each(log_sizes), each(Target.all))
+  size = 1 << log_size
+  start = Load.new(size, each(Pattern.all))
+  expect stays_within(1200 + 30 * log_size, start, size, (edit load, number) => {
+    (key, priority) = (target.key(load.queue, size, number), load.next_priority())
+    if number % 2 == 0 {
+      load.queue.reprioritise(key, priority) catch _ { panic("{key} is in the queue") }
+    } else {
+      load.queue.add_or_update(key, priority, 0) catch _ { panic("an Int can be ordered") }
+    }
+  })
+}
+
+// The sizes cover the first two groups, and two points at which the Map grows.
+test "a queue that goes up and down by a few entries doesn't keep regrouping or growing" {
+  size = each(List.filled_by(80, size => size) + [3070, 3071, 3072, 4094, 4095, 4096])
+  swing = each(1, 4)
+  expect stays_within(90, Load.new(size, :rising), max(4 * size, 400), (edit load, number) => {
+    step = number % (2 * swing)
+    if step < swing {
+      load.add(size + step)
+    } else {
+      _ = load.queue.cancel(size + 2 * swing - 1 - step)
+    }
+  })
+}
