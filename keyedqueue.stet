@@ -67,6 +67,8 @@ pub inline fn KeyedQueue.peek(self) -> EntryView<K, P, V>? {
 // Adds an entry behind all those with the same priority, in amortised constant time.
 pub inline fn KeyedQueue.add(edit self, key: K, take priority: P, take payload: V) fails Refusal {
   claim fails == ((old self).has(key) or old priority != old priority)
+  claim (fails :unordered_priority) == (old priority != old priority)
+  claim (fails :duplicate_key) == ((old self).has(key) and old priority == old priority)
   claim if fails { identical(self, old self) } else { @size() == (old self).size() + 1 }
   claim if succeeds {
     @holds(key, old priority, old payload) and @arrived_last(key)
@@ -89,6 +91,8 @@ pub inline fn KeyedQueue.add(edit self, key: K, take priority: P, take payload: 
 // among those with its new priority it leaves before any that were added after it.
 pub inline fn KeyedQueue.reprioritise(edit self, key: K, take priority: P) fails Refusal {
   claim fails == (not (old self).has(key) or old priority != old priority)
+  claim (fails :unordered_priority) == (old priority != old priority)
+  claim (fails :unknown_key) == (not (old self).has(key) and old priority == old priority)
   claim if fails { identical(self, old self) } else { @size() == (old self).size() }
   claim if succeeds and (old self).stored(key) is some(before) {
     identical(@stored(key), some(Stored { ..before, priority: old priority }))
@@ -109,6 +113,7 @@ pub inline fn KeyedQueue.reprioritise(edit self, key: K, take priority: P) fails
 pub inline fn KeyedQueue.add_or_update(edit self, key: K, take priority: P, take payload: V)
     fails Refusal {
   claim fails == (old priority != old priority)
+  claim if fails { fails :unordered_priority }
   claim if fails { identical(self, old self) } else { @holds(key, old priority, old payload) }
 
   claim if succeeds {
