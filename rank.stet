@@ -2,5 +2,28 @@
 pub data Rank<P: Ordered + Owned> { priority: P, arrival: Int }
 
 pub inline fn Rank.comes_before(self, other: Rank<P>) -> Bool {
+  claim result == @precedes(other)
+
   @priority < other.priority or (@priority == other.priority and @arrival < other.arrival)
+}
+
+// The claims about order, in every module, are written in these terms. They don't call
+// `comes_before`, so that a slip in it can't change them too.
+
+pub spec fn Rank.precedes(self, other: Rank<P>) -> Bool {
+  if @priority == other.priority { @arrival < other.arrival } else { @priority < other.priority }
+}
+
+// Whether the ranks have just one order, since none is NaN and no two arrived together.
+pub spec fn have_one_order<P: Ordered + Owned>(ranks: [Rank<P>]) -> Bool {
+  (every at in 0..ranks.size { ranks[at].priority == ranks[at].priority })
+    and every a in 0..ranks.size {
+      every b in 0..ranks.size { a == b or ranks[a].arrival != ranks[b].arrival }
+    }
+}
+
+// Whether the rank at `first` precedes all the others that are below `end`.
+pub spec fn is_first<P: Ordered + Owned>(ranks: [Rank<P>], first: Int, end: Int) -> Bool {
+  0 <= first < end <= ranks.size
+    and every other in 0..end { other == first or ranks[first].precedes(ranks[other]) }
 }
