@@ -2,7 +2,7 @@
 // are kept apart from arrivals, so that vector instructions can compare them if they're numbers.
 
 import masks
-import ./rank { Rank }
+import ./rank { Rank, have_one_order, is_first }
 
 // A row has one bit of a u32 for each rank. Rows of 16 and of 64 were slower on bench/loads.stet.
 pub const row_size = 32
@@ -65,6 +65,8 @@ pub inline fn RankRows.comes_before(self, at: Int, other: Rank<P>) -> Bool {
 
 // Returns the position in a row of the rank that comes before the rest of that row.
 pub inline fn RankRows.first_in(self, row: Int) -> Int {
+  claim if have_one_order(@row(row)) { is_first(@row(row), result, row_size) }
+
   find_first(@priorities.chunk(row, row_size), @arrivals.chunk(row, row_size))
 }
 
@@ -78,25 +80,79 @@ pub inline fn RankRows.prefetch(self, row: Int) {
 // Each of these loops is vectorized, but one loop that kept the best position so far wouldn't be.
 simd fn find_first<P: Ordered + Owned>(priorities: [P], arrivals: [Int]) -> Int {
   require priorities.size == row_size, arrivals.size == row_size
+  spec ranks = zipped(priorities, arrivals)
 
+  claim never panics
+  claim if have_one_order(ranks) { is_first(ranks, result, row_size) }
+
+  spec var first = 0
   var lowest: read P = priorities[0]
   for at in 0..row_size {
+    invariant 0 <= first < row_size and identical(lowest, priorities[first])
+    invariant every other in 0..at { not (priorities[other] < lowest) }
+
+    spec first = if priorities[at] < lowest { at } else { first }
     lowest = if priorities[at] < lowest { priorities[at] } else { lowest }
   }
 
+  prove if have_one_order(ranks) {
+    every at in 0..row_size {
+      ranks[at].priority == ranks[at].priority
+        and (priorities[at] == lowest or lowest < priorities[at])
+    }
+  }
+
   tied = masks.bitmask_x32(at => priorities[at] == lowest)
-  if tied.count_ones() == 1 { return tied.trailing_zeros() }
+  if tied.count_ones() == 1 {
+    prove every at in 0..row_size { (priorities[at] == lowest) == (at == tied.trailing_zeros()) }
+    return tied.trailing_zeros()
+  }
 
   var earliest = Int.max_value()
   for at in 0..row_size {
+    invariant 0 <= first < row_size and (priorities[first] == lowest or lowest != lowest)
+    invariant earliest == arrivals[first]
+      or (earliest == Int.max_value() and (at <= first or lowest != lowest))
+    invariant every other in 0..at {
+      if priorities[other] == lowest { earliest <= arrivals[other] }
+    }
+
     arrival = arrivals[at]
+    spec first = if priorities[at] == lowest and arrival <= earliest { at } else { first }
     earliest = min(earliest, if priorities[at] == lowest { arrival } else { Int.max_value() })
+  }
+
+  prove if have_one_order(ranks) { is_first(ranks, first, row_size) }
+  prove if have_one_order(ranks) {
+    every at in 0..row_size { (arrivals[at] == earliest) == (at == first) }
   }
 
   masks.bitmask_x32(at => arrivals[at] == earliest).trailing_zeros()
 }
 
 // The claims above are written in these terms.
+
+pub spec fn RankRows.rank_at(self, at: Int) -> Rank<P> {
+  Rank { priority: @priorities[at], arrival: @arrivals[at] }
+}
+
+pub spec fn RankRows.row(self, row: Int) -> [Rank<P>] {
+  zipped(
+    @priorities[row * row_size..(row + 1) * row_size],
+    @arrivals[row * row_size..(row + 1) * row_size],
+  )
+}
+
+spec fn zipped<P: Ordered + Owned>(priorities: [P], arrivals: [Int]) -> [Rank<P>] {
+  require priorities.size == arrivals.size
+  claim result.size == priorities.size
+  claim every at in 0..priorities.size {
+    identical(result[at].priority, priorities[at]) and result[at].arrival == arrivals[at]
+  }
+
+  range_list(0, priorities.size)
+    .map(at => Rank<P> { priority: priorities[at], arrival: arrivals[at] })
+}
 
 pub spec fn RankRows.holds(self, at: Int, rank: Rank<P>) -> Bool {
   identical(@priorities[at], rank.priority) and @arrivals[at] == rank.arrival
