@@ -40,7 +40,14 @@ pub fn KeyedQueue.new() -> KeyedQueue<K, P, V> {
 
 pub fn KeyedQueue.size(self) -> Size { @payloads.size }
 
-pub fn KeyedQueue.is_empty(self) -> Bool { @payloads.is_empty() }
+pub fn KeyedQueue.is_empty(self) -> Bool {
+  claim result == (@size() == 0)
+  claim if result {
+    every key: K { @stored(key) is none }
+  }
+
+  @payloads.is_empty()
+}
 
 pub fn KeyedQueue.has(self, key: K) -> Bool {
   claim result == (@stored(key) is not none)
@@ -59,7 +66,10 @@ pub fn KeyedQueue.get(self, key: K) -> EntryView<K, P, V>? {
 
 // Returns the entry that's next to leave, in constant time.
 pub inline fn KeyedQueue.peek(self) -> EntryView<K, P, V>? {
-  claim if result is some(view) { @holds(view.key, view.priority, view.payload) }
+  claim (result is none) == @is_empty()
+  claim if result is some(view) {
+    @is_next(view.key) and @holds(view.key, view.priority, view.payload)
+  }
 
   @view_at(try @ranking.first())
 }
@@ -141,8 +151,9 @@ pub inline fn KeyedQueue.add_or_update(edit self, key: K, take priority: P, take
 
 // Takes the first entry out of the queue, in amortised logarithmic time.
 pub inline fn KeyedQueue.pop(edit self) -> Entry<K, P, V>? {
+  claim (result is none) == (old self).is_empty()
   claim if result is some(entry) {
-    @has_lost_only(entry, old self)
+    (old self).is_next(entry.key) and @has_lost_only(entry, old self)
   } else {
     identical(self, old self)
   }
@@ -166,6 +177,7 @@ pub inline fn KeyedQueue.cancel(edit self, key: K) -> Entry<K, P, V>? {
 fn KeyedQueue.position(self, key: K) -> u32? { u32(try @payloads.position(key)) }
 
 inline fn KeyedQueue.remove_at(edit self, at: u32) -> Entry<K, P, V> {
+  proved require at < @payloads.size
   claim result.key == (old @payloads).key_at(at) and @has_lost_only(result, old self)
 
   // In this order, the key comes from memory while the heap works, and the next row while the Map
@@ -209,6 +221,16 @@ pub spec fn KeyedQueue.holds(self, key: K, priority: P, payload: V) -> Bool {
   @stored(key) is some(found)
     and identical(found.priority, priority)
     and identical(found.payload, payload)
+}
+
+// Whether a key's entry would be at the front of a list sorted by priority and then by arrival.
+pub spec fn KeyedQueue.is_next(self, key: K) -> Bool {
+  @stored(key) is some(first) and every other: K {
+    if other != key and @stored(other) is some(waiting) {
+      first.priority < waiting.priority
+        or (first.priority == waiting.priority and first.arrival < waiting.arrival)
+    }
+  }
 }
 
 pub spec fn KeyedQueue.arrived_last(self, key: K) -> Bool {

@@ -25,6 +25,14 @@ pub inline fn RankStack.first(self) -> Int? {
   if @ranks.is_empty() { none } else { Int(@firsts[@ranks.size - 1]) }
 }
 
+pub inline fn RankStack.push(edit self, take rank: Rank<P>) {
+  claim identical(@ranks, old @ranks + [rank])
+  claim if (old self).is_valid() and have_one_order(@ranks) { @is_valid() }
+
+  @ranks.push(rank)
+  find_firsts(@ranks, edit @firsts[..@ranks.size], max(@ranks.size - 1, 1))
+}
+
 // Adds a rank that arrived after all the others, and so loses any tie.
 pub inline fn RankStack.push_latest(edit self, take rank: Rank<P>) {
   claim identical(@ranks, old @ranks + [rank])

@@ -4,7 +4,7 @@ const max_ranks = 12
 type Priority = Int where 0 <= it <= 3
 
 // A u8 picks one of the ranks.
-type Step = push(Priority) | pop | set_priority(u8, Priority) | turn_over
+type Step = push(Priority) | push_early(Priority) | pop | set_priority(u8, Priority) | turn_over
 
 test "the stack knows its first rank after every step" (start: List<Priority>, steps: List<Step>) {
   var stack = RankStack<Int, max_ranks>.new(), ranks = List<(Int, Int)>()
@@ -13,6 +13,10 @@ test "the stack knows its first rank after every step" (start: List<Priority>, s
       :push(priority) => if ranks.size < max_ranks {
         stack.push_latest(Rank { priority, arrival })
         ranks.push((priority, arrival))
+      }
+      :push_early(priority) => if ranks.size < max_ranks {
+        stack.push(Rank { priority, arrival: -arrival })
+        ranks.push((priority, -arrival))
       }
       :pop => expect stack.pop().map(rank => (rank.priority, rank.arrival)) == ranks.pop()
       :set_priority(pick, priority) => if not ranks.is_empty() {

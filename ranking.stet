@@ -13,16 +13,18 @@
 //     members  a b C d e    =>    node  C    row  a b e d
 
 import ./pairing_heap { PairingHeap }
-import ./rank { Rank }
+import ./rank { Rank, have_one_order, is_first }
 import ./rank_rows { RankRows, row_size }
 import ./rank_stack { RankStack }
+
+part proofs/ranking
 
 const group_size = row_size + 1
 const last_member = row_size
 
 // A few entries are left over when a group is made. Otherwise, calls that add and remove in turn
 // could make it and break it up every time.
-const max_ungrouped = group_size + 5
+const max_ungrouped = group_size + 4
 
 // A position within a group.
 type Member = u8 where it <= last_member
@@ -39,6 +41,8 @@ pub type Ranking<P: Ordered + Owned> {
   claim @heap.ranks.size == @leaders.size
   claim @rows.priorities.size == @rows.arrivals.size == @leaders.size * row_size
   claim every at in 0..@size() { @rank_at(at).arrival < @next_arrival }
+  claim @layout().has_one_order() and @layout().has_true_leaders()
+  claim @heap.is_valid() and @ungrouped.is_valid()
 
 pub fn Ranking.new() -> Ranking<P> {
   claim result.size() == 0
@@ -54,7 +58,10 @@ pub fn Ranking.new() -> Ranking<P> {
 
 // Returns the position of the entry that comes before all the others.
 pub inline fn Ranking.first(self) -> u32? {
+  claim if result is some(at) { @is_first(at) } else { @size() == 0 }
+
   group = @heap.first()
+  proof if group is some(top) { first_node_precedes_the_groups(@layout(), top) }
   if @ungrouped.first() is some(at) {
     if group is not some(top) or @ungrouped.ranks[at].comes_before(@heap.ranks[top]) {
       return u32(@leaders.size * group_size + at)
@@ -77,7 +84,8 @@ pub inline fn Ranking.priority_at(self, at: u32) -> read P {
 }
 
 // Adds an entry at the end of the list, as the latest arrival.
-pub inline fn Ranking.push(edit self, take priority: P) {
+internal inline fn Ranking.push(edit self, take priority: P) {
+  proved require priority == priority
   claim @size() == (old self).size() + 1
   claim identical(@rank_at(@size() - 1).priority, old priority)
   claim every other in 0..@size() - 1 {
@@ -85,13 +93,18 @@ pub inline fn Ranking.push(edit self, take priority: P) {
       and @rank_at(other).arrival < @rank_at(@size() - 1).arrival
   }
 
+  if @ungrouped.ranks.size == max_ungrouped { @make_group() }
+  prove every at in 0..@ungrouped.ranks.size {
+    @ungrouped.ranks[at].arrival == @rank_at(@leaders.size * group_size + at).arrival
+  }
+
   @ungrouped.push_latest(Rank { priority, arrival: @next_arrival })
   @next_arrival += 1
-  if @ungrouped.ranks.size == max_ungrouped { @make_group() }
 }
 
 // Changes an entry's priority. It keeps its arrival and its position.
-pub inline fn Ranking.set_priority(edit self, at: u32, take priority: P) {
+internal inline fn Ranking.set_priority(edit self, at: u32, take priority: P) {
+  proved require at < @size() and priority == priority
   claim @size() == (old self).size()
   claim identical(@rank_at(at), Rank { ..(old self).rank_at(at), priority: old priority })
   claim every other in 0..@size() {
@@ -102,7 +115,8 @@ pub inline fn Ranking.set_priority(edit self, at: u32, take priority: P) {
 }
 
 // Removes an entry and returns its priority. The list's last entry moves into its place.
-pub inline fn Ranking.remove(edit self, at: u32) -> P {
+internal inline fn Ranking.remove(edit self, at: u32) -> P {
+  proved require at < @size()
   claim @size() == (old self).size() - 1
   claim identical(result, (old self).rank_at(at).priority)
   claim every other in 0..@size() {
@@ -122,7 +136,11 @@ pub inline fn Ranking.remove(edit self, at: u32) -> P {
 // Swaps an entry's priority with `priority`, and sets its arrival if one is given. In a group, the
 // heap only has work to do if the entry was the leader or becomes it.
 inline fn Ranking.update(edit self, at: u32, edit priority: P, arrival: Int?) {
-  proved require if arrival is some(given) { given < @next_arrival }
+  proved require at < @size() and priority == priority
+  proved require if arrival is some(given) {
+    given < @next_arrival and every other in 0..@size() { @rank_at(other).arrival != given }
+  }
+
   claim at < @size() == (old self).size() and @next_arrival == old @next_arrival
   claim identical(priority, (old self).rank_at(at).priority)
   claim identical(@rank_at(at).priority, old priority)
@@ -131,6 +149,7 @@ inline fn Ranking.update(edit self, at: u32, edit priority: P, arrival: Int?) {
     other == at or identical(@rank_at(other), (old self).rank_at(other))
   }
 
+  spec before = @layout()
   group = at / group_size
   if group >= @leaders.size {
     place = at - @leaders.size * group_size
@@ -139,6 +158,7 @@ inline fn Ranking.update(edit self, at: u32, edit priority: P, arrival: Int?) {
       if arrival is some(given) { ranks[place].arrival = given }
     })
 
+    proof one_entry_changed(@layout(), before, at)
     return
   }
 
@@ -151,6 +171,8 @@ inline fn Ranking.update(edit self, at: u32, edit priority: P, arrival: Int?) {
       exchange(edit @rows, group, leader, edit rank)
       leader = choose_leader(edit @rows, group, edit rank)
     })
+
+    proof one_entry_changed(@layout(), before, at)
 
     // That group's row is likely to be the next one that's searched.
     if @heap.first() is some(top) { @rows.prefetch(top) }
@@ -168,30 +190,37 @@ inline fn Ranking.update(edit self, at: u32, edit priority: P, arrival: Int?) {
 
     leader = member
   }
+
+  proof one_entry_changed(@layout(), before, at)
 }
 
 fn Ranking.make_group(edit self) {
-  claim @has_same_ranks(old self)
+  proved require @ungrouped.ranks.size == max_ungrouped
+  claim @has_same_ranks(old self) and @ungrouped.ranks.size < max_ungrouped
 
+  spec before = @layout()
   @ungrouped.edit_from(0, (edit ranks) => {
     @rows.push_row(edit ranks)
     var rank = ranks.remove(0)
     @leaders.push(choose_leader(edit @rows, @leaders.size, edit rank))
     @heap.push(rank)
   })
+
+  proof one_entry_changed(@layout(), before, -1)
 }
 
 fn Ranking.break_last_group(edit self) {
   require @ungrouped.ranks.is_empty()
   claim @has_same_ranks(old self)
 
+  spec before = @layout()
   leader = @leaders.pop() else panic("there's an entry to remove")
-  @ungrouped.edit_from(0, (edit ranks) => {
-    var rank = @heap.remove_last()
-    exchange(edit @rows, @leaders.size, leader, edit rank)
-    @rows.pop_row(edit ranks)
-    ranks.push(rank)
-  })
+  var rank = @heap.remove_last()
+  exchange(edit @rows, @leaders.size, leader, edit rank)
+  @ungrouped.edit_from(0, (edit ranks) => @rows.pop_row(edit ranks))
+  @ungrouped.push(rank)
+
+  proof one_entry_changed(@layout(), before, -1)
 }
 
 // Where the rank of a member other than the leader is kept.
@@ -219,6 +248,8 @@ inline fn choose_leader<P: Ordered + Owned>(
   group: Int,
   edit rank: Rank<P>,
 ) -> Member {
+  claim if have_one_order(rows.row(group) + [rank]) { leads(rank, rows, group) }
+
   member = Member(rows.first_in(group))
   if not rows.comes_before(group * row_size + member, rank) { return last_member }
 
@@ -233,13 +264,13 @@ pub spec fn Ranking.size(self) -> Int { @leaders.size * group_size + @ungrouped.
 pub spec fn Ranking.rank_at(self, at: Int) -> Rank<P> {
   require 0 <= at < @size()
 
-  group = at / group_size
-  member = at % group_size
-  if group >= @leaders.size { return @ungrouped.ranks[at - @leaders.size * group_size] }
-  if member == @leaders[group] { return @heap.ranks[group] }
+  @layout().rank_at(at)
+}
 
-  place = group * row_size + if member == last_member { Int(@leaders[group]) } else { member }
-  Rank { priority: @rows.priorities[place], arrival: @rows.arrivals[place] }
+// Whether the entry at `at` precedes all the others.
+pub spec fn Ranking.is_first(self, at: Int) -> Bool {
+  0 <= at < @size()
+    and every other in 0..@size() { other == at or @rank_at(at).precedes(@rank_at(other)) }
 }
 
 spec fn Ranking.has_same_ranks(self, before: Ranking<P>) -> Bool {

@@ -1,0 +1,133 @@
+// Describes where a Ranking keeps each rank, and shows that its groups keep their order.
+
+part of ranking
+
+// A Ranking's ranks alone. It has no claims, so it can also describe one that's partway through a
+// change.
+spec data Layout<P: Ordered + Owned> {
+  nodes: List<Rank<P>>,
+  rows: RankRows<P>,
+  leaders: List<Member>,
+  ungrouped: List<Rank<P>>,
+}
+
+spec fn Ranking.layout(self) -> Layout<P> {
+  Layout { nodes: @heap.ranks, rows: @rows, leaders: @leaders, ungrouped: @ungrouped.ranks }
+}
+
+spec fn Layout.size(self) -> Int { @leaders.size * group_size + @ungrouped.size }
+
+spec fn Layout.has_whole_groups(self) -> Bool {
+  @nodes.size == @leaders.size
+    and @rows.priorities.size == @rows.arrivals.size == @leaders.size * row_size
+}
+
+spec fn Layout.rank_at(self, at: Int) -> Rank<P> {
+  require @has_whole_groups(), 0 <= at < @size()
+
+  group = at / group_size
+  member = at % group_size
+  if group >= @leaders.size { return @ungrouped[at - @leaders.size * group_size] }
+  if member == @leaders[group] { return @nodes[group] }
+
+  @rows.rank_at(
+    group * row_size + if member == last_member { Int(@leaders[group]) } else { member }
+  )
+}
+
+// Whether no priority is NaN, and no two entries arrived together.
+spec fn Layout.has_one_order(self) -> Bool {
+  @has_whole_groups()
+    and (every at in 0..@size() { @rank_at(at).priority == @rank_at(at).priority })
+    and every a in 0..@size() {
+      every b in 0..@size() { a == b or @rank_at(a).arrival != @rank_at(b).arrival }
+    }
+}
+
+// Whether a rank precedes all those in a group's row.
+spec fn leads<P: Ordered + Owned>(rank: Rank<P>, rows: RankRows<P>, group: Int) -> Bool {
+  every place in group * row_size..(group + 1) * row_size { rank.precedes(rows.rank_at(place)) }
+}
+
+spec fn Layout.has_true_leaders(self) -> Bool {
+  @has_whole_groups() and every group in 0..@leaders.size { leads(@nodes[group], @rows, group) }
+}
+
+// A group's leader precedes its other members, so the first leader precedes every group's members.
+proof fn first_node_precedes_the_groups<P: Ordered + Owned>(layout: Layout<P>, top: Int) {
+  require layout.has_true_leaders(), is_first(layout.nodes, top, layout.nodes.size)
+
+  spec first = top * group_size + layout.leaders[top]
+
+  claim identical(layout.rank_at(first), layout.nodes[top])
+  claim every at in 0..layout.leaders.size * group_size {
+    at == first or layout.nodes[top].precedes(layout.rank_at(at))
+  }
+
+  prove every at in 0..layout.leaders.size * group_size {
+    group = at / group_size
+    if at % group_size == layout.leaders[group] {
+      identical(layout.rank_at(at), layout.nodes[group])
+    } else {
+      layout.nodes[group].precedes(layout.rank_at(at))
+    }
+  }
+}
+
+// Each node, each place in a row and each ungrouped rank stands for a different entry.
+proof fn parts_have_one_order<P: Ordered + Owned>(layout: Layout<P>) {
+  require layout.has_one_order()
+  claim have_one_order(layout.nodes) and have_one_order(layout.ungrouped)
+  claim every group in 0..layout.leaders.size {
+    have_one_order(layout.rows.row(group) + [layout.nodes[group]])
+  }
+
+  prove every group in 0..layout.leaders.size {
+    identical(layout.nodes[group], layout.rank_at(group * group_size + layout.leaders[group]))
+  }
+
+  prove every at in 0..layout.ungrouped.size {
+    identical(layout.ungrouped[at], layout.rank_at(layout.leaders.size * group_size + at))
+  }
+
+  prove every group in 0..layout.leaders.size {
+    have_one_order(layout.rows.row(group) + [layout.nodes[group]])
+  } by {
+    group_has_one_order(layout, group)
+  }
+}
+
+proof fn group_has_one_order<P: Ordered + Owned>(layout: Layout<P>, group: Int) {
+  require layout.has_one_order(), 0 <= group < layout.leaders.size
+  claim have_one_order(layout.rows.row(group) + [layout.nodes[group]])
+
+  ranks = layout.rows.row(group) + [layout.nodes[group]]
+  leader = Int(layout.leaders[group])
+  prove every at in 0..group_size {
+    member = if at == leader { last_member } else if at == last_member { leader } else { at }
+    identical(ranks[at], layout.rank_at(group * group_size + member))
+  }
+}
+
+proof fn one_entry_changed<P: Ordered + Owned>(layout: Layout<P>, before: Layout<P>, at: Int) {
+  require before.has_one_order(), layout.has_whole_groups(), layout.size() == before.size()
+  require every other in 0..layout.size() {
+    other == at or identical(layout.rank_at(other), before.rank_at(other))
+  }
+
+  require if 0 <= at < layout.size() {
+    layout.rank_at(at).priority == layout.rank_at(at).priority and every other in 0..layout.size() {
+      other == at or before.rank_at(other).arrival != layout.rank_at(at).arrival
+    }
+  }
+
+  claim layout.has_one_order()
+  claim have_one_order(layout.nodes) and have_one_order(layout.ungrouped)
+  claim every group in 0..layout.leaders.size {
+    have_one_order(layout.rows.row(group) + [layout.nodes[group]])
+  }
+
+  prove layout.has_one_order()
+
+  parts_have_one_order(layout)
+}
