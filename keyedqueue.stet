@@ -3,7 +3,7 @@
 
 pub module
 
-import ./ranking { Ranking }
+import ./ranking { Ranking, arrivals_ran_out }
 
 // An entry that has left the queue.
 pub data Entry<K, P, V> { key: K, priority: P, payload: V }
@@ -33,14 +33,23 @@ pub type KeyedQueue<K: Key + Copy + Owned, P: Ordered + Owned, V: Owned> {
   claim @payloads.size == @ranking.size()
 
 pub fn KeyedQueue.new() -> KeyedQueue<K, P, V> {
+  claim never panics
+  claim terminates
   claim result.size() == 0 and every key: K { result.stored(key) is none }
 
   KeyedQueue { payloads: Map(), ranking: Ranking.new() }
 }
 
-pub fn KeyedQueue.size(self) -> Size { @payloads.size }
+pub fn KeyedQueue.size(self) -> Size {
+  claim never panics
+  claim terminates
+
+  @payloads.size
+}
 
 pub fn KeyedQueue.is_empty(self) -> Bool {
+  claim never panics
+  claim terminates
   claim result == (@size() == 0)
   claim if result {
     every key: K { @stored(key) is none }
@@ -50,6 +59,8 @@ pub fn KeyedQueue.is_empty(self) -> Bool {
 }
 
 pub fn KeyedQueue.has(self, key: K) -> Bool {
+  claim never panics
+  claim terminates
   claim result == (@stored(key) is not none)
 
   @payloads.has(key)
@@ -58,6 +69,8 @@ pub fn KeyedQueue.has(self, key: K) -> Bool {
 // Returns a key's entry, or none if the key isn't in the queue.
 pub fn KeyedQueue.get(self, key: K) -> EntryView<K, P, V>? {
   from self
+  claim never panics
+  claim terminates
   claim (result is not none) == @has(key)
   claim if result is some(view) { view.key == key and @holds(key, view.priority, view.payload) }
 
@@ -66,6 +79,8 @@ pub fn KeyedQueue.get(self, key: K) -> EntryView<K, P, V>? {
 
 // Returns the entry that's next to leave, in constant time.
 pub inline fn KeyedQueue.peek(self) -> EntryView<K, P, V>? {
+  claim never panics
+  claim terminates
   claim (result is none) == @is_empty()
   claim if result is some(view) {
     @is_next(view.key) and @holds(view.key, view.priority, view.payload)
@@ -76,6 +91,8 @@ pub inline fn KeyedQueue.peek(self) -> EntryView<K, P, V>? {
 
 // Adds an entry behind all those with the same priority, in amortised constant time.
 pub inline fn KeyedQueue.add(edit self, key: K, take priority: P, take payload: V) fails Refusal {
+  claim never panics except [arrivals_ran_out]
+  claim terminates
   claim fails == ((old self).has(key) or old priority != old priority)
   claim (fails :unordered_priority) == (old priority != old priority)
   claim (fails :duplicate_key) == ((old self).has(key) and old priority == old priority)
@@ -100,6 +117,8 @@ pub inline fn KeyedQueue.add(edit self, key: K, take priority: P, take payload: 
 // Raises or lowers a key's priority, in amortised logarithmic time. The entry keeps its arrival, so
 // among those with its new priority it leaves before any that were added after it.
 pub inline fn KeyedQueue.reprioritise(edit self, key: K, take priority: P) fails Refusal {
+  claim never panics
+  claim terminates
   claim fails == (not (old self).has(key) or old priority != old priority)
   claim (fails :unordered_priority) == (old priority != old priority)
   claim (fails :unknown_key) == (not (old self).has(key) and old priority == old priority)
@@ -122,6 +141,8 @@ pub inline fn KeyedQueue.reprioritise(edit self, key: K, take priority: P) fails
 // entry keeps its arrival. The only refusal is `:unordered_priority`.
 pub inline fn KeyedQueue.add_or_update(edit self, key: K, take priority: P, take payload: V)
     fails Refusal {
+  claim never panics except [arrivals_ran_out]
+  claim terminates
   claim fails == (old priority != old priority)
   claim if fails { fails :unordered_priority }
   claim if fails { identical(self, old self) } else { @holds(key, old priority, old payload) }
@@ -151,6 +172,8 @@ pub inline fn KeyedQueue.add_or_update(edit self, key: K, take priority: P, take
 
 // Takes the first entry out of the queue, in amortised logarithmic time.
 pub inline fn KeyedQueue.pop(edit self) -> Entry<K, P, V>? {
+  claim never panics
+  claim terminates
   claim (result is none) == (old self).is_empty()
   claim if result is some(entry) {
     (old self).is_next(entry.key) and @has_lost_only(entry, old self)
@@ -164,6 +187,8 @@ pub inline fn KeyedQueue.pop(edit self) -> Entry<K, P, V>? {
 // Takes a key's entry out of the queue, in amortised logarithmic time. Returns none if the key
 // isn't in the queue.
 pub inline fn KeyedQueue.cancel(edit self, key: K) -> Entry<K, P, V>? {
+  claim never panics
+  claim terminates
   claim result?.key == if (old self).has(key) { some(key) } else { none }
   claim if result is some(entry) {
     @has_lost_only(entry, old self)

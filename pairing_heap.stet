@@ -48,6 +48,7 @@ pub inline fn PairingHeap.first(self) -> u32? {
 // Adds a node at the end of the list.
 pub fn PairingHeap.push(edit self, take rank: Rank<P>) {
   require @ranks.size < nowhere
+  claim never panics
   claim identical(@ranks, old @ranks + [old rank])
   claim if (old self).is_valid() and have_one_order(@ranks) { @is_valid() }
 
@@ -62,6 +63,7 @@ pub fn PairingHeap.push(edit self, take rank: Rank<P>) {
 internal fn PairingHeap.remove_last(edit self) -> Rank<P> {
   require not @ranks.is_empty()
   proved require @is_valid()
+  claim never panics
   claim identical(old @ranks, @ranks + [result])
   claim @is_valid()
 

@@ -65,6 +65,7 @@ pub inline fn RankRows.comes_before(self, at: Int, other: Rank<P>) -> Bool {
 
 // Returns the position in a row of the rank that comes before the rest of that row.
 pub inline fn RankRows.first_in(self, row: Int) -> Int {
+  claim if @has_no_nan() { 0 <= result < row_size }
   claim if have_one_order(@row(row)) { is_first(@row(row), result, row_size) }
 
   find_first(@priorities.chunk(row, row_size), @arrivals.chunk(row, row_size))
@@ -83,6 +84,7 @@ simd fn find_first<P: Ordered + Owned>(priorities: [P], arrivals: [Int]) -> Int 
   spec ranks = zipped(priorities, arrivals)
 
   claim never panics
+  claim if priorities.all(priority => priority == priority) { 0 <= result < row_size }
   claim if have_one_order(ranks) { is_first(ranks, result, row_size) }
 
   spec var first = 0
@@ -134,6 +136,10 @@ simd fn find_first<P: Ordered + Owned>(priorities: [P], arrivals: [Int]) -> Int 
 
 pub spec fn RankRows.rank_at(self, at: Int) -> Rank<P> {
   Rank { priority: @priorities[at], arrival: @arrivals[at] }
+}
+
+pub spec fn RankRows.has_no_nan(self) -> Bool {
+  every at in 0..@priorities.size { @priorities[at] == @priorities[at] }
 }
 
 pub spec fn RankRows.row(self, row: Int) -> [Rank<P>] {

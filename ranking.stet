@@ -19,6 +19,9 @@ import ./rank_stack { RankStack }
 
 part proofs/ranking
 
+// The most that a Map can hold. Each position fits a u32.
+pub const max_entries = 0xffff_ffff
+
 const group_size = row_size + 1
 const last_member = row_size
 
@@ -40,9 +43,10 @@ pub type Ranking<P: Ordered + Owned> {
 }
   claim @heap.ranks.size == @leaders.size
   claim @rows.priorities.size == @rows.arrivals.size == @leaders.size * row_size
+  claim @size() <= max_entries
   claim every at in 0..@size() { @rank_at(at).arrival < @next_arrival }
   claim @layout().has_one_order() and @layout().has_true_leaders()
-  claim @heap.is_valid() and @ungrouped.is_valid()
+  claim @heap.is_valid() and @rows.has_no_nan() and @ungrouped.is_valid()
 
 pub fn Ranking.new() -> Ranking<P> {
   claim result.size() == 0
@@ -58,6 +62,7 @@ pub fn Ranking.new() -> Ranking<P> {
 
 // Returns the position of the entry that comes before all the others.
 pub inline fn Ranking.first(self) -> u32? {
+  claim never panics
   claim if result is some(at) { @is_first(at) } else { @size() == 0 }
 
   group = @heap.first()
@@ -85,7 +90,8 @@ pub inline fn Ranking.priority_at(self, at: u32) -> read P {
 
 // Adds an entry at the end of the list, as the latest arrival.
 internal inline fn Ranking.push(edit self, take priority: P) {
-  proved require priority == priority
+  proved require @size() < max_entries and priority == priority
+  claim never panics except [arrivals_ran_out]
   claim @size() == (old self).size() + 1
   claim identical(@rank_at(@size() - 1).priority, old priority)
   claim every other in 0..@size() - 1 {
@@ -99,8 +105,11 @@ internal inline fn Ranking.push(edit self, take priority: P) {
   }
 
   @ungrouped.push_latest(Rank { priority, arrival: @next_arrival })
-  @next_arrival += 1
+  @next_arrival = @next_arrival.checked_add(1) else arrivals_ran_out()
 }
+
+// At a billion arrivals a second, this would take 292 years.
+pub fn arrivals_ran_out() -> never { panic("a queue can't count 2^63 arrivals") }
 
 // Changes an entry's priority. It keeps its arrival and its position.
 internal inline fn Ranking.set_priority(edit self, at: u32, take priority: P) {
@@ -117,6 +126,7 @@ internal inline fn Ranking.set_priority(edit self, at: u32, take priority: P) {
 // Removes an entry and returns its priority. The list's last entry moves into its place.
 internal inline fn Ranking.remove(edit self, at: u32) -> P {
   proved require at < @size()
+  claim never panics
   claim @size() == (old self).size() - 1
   claim identical(result, (old self).rank_at(at).priority)
   claim every other in 0..@size() {
@@ -141,6 +151,7 @@ inline fn Ranking.update(edit self, at: u32, edit priority: P, arrival: Int?) {
     given < @next_arrival and every other in 0..@size() { @rank_at(other).arrival != given }
   }
 
+  claim never panics
   claim at < @size() == (old self).size() and @next_arrival == old @next_arrival
   claim identical(priority, (old self).rank_at(at).priority)
   claim identical(@rank_at(at).priority, old priority)
@@ -196,6 +207,7 @@ inline fn Ranking.update(edit self, at: u32, edit priority: P, arrival: Int?) {
 
 fn Ranking.make_group(edit self) {
   proved require @ungrouped.ranks.size == max_ungrouped
+  claim never panics
   claim @has_same_ranks(old self) and @ungrouped.ranks.size < max_ungrouped
 
   spec before = @layout()
@@ -211,6 +223,8 @@ fn Ranking.make_group(edit self) {
 
 fn Ranking.break_last_group(edit self) {
   require @ungrouped.ranks.is_empty()
+  proved require @size() > 0
+  claim never panics
   claim @has_same_ranks(old self)
 
   spec before = @layout()
