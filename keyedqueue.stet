@@ -3,7 +3,7 @@
 
 pub module
 
-import ./ranking { Ranking, arrivals_ran_out }
+import ./ranking { Ranking, arrivals_ran_out, max_entries }
 
 // An entry that has left the queue.
 pub data Entry<K, P, V> { key: K, priority: P, payload: V }
@@ -224,8 +224,20 @@ fn KeyedQueue.view_at(self, at: u32) -> EntryView<K, P, V> {
 // A Map's table doubles at each power of two, and slows down as it gets close to one. This has a
 // large one double three quarters of the way there.
 inline fn grow_early<K: Key, V>(edit map: Map<K, V>) {
-  if map.size % (3 * 1024) == 0 and (map.size / 3).is_power_of_two() { map.reserve(map.size / 2) }
+  if map.size % (3 * 1024) == 0 and (map.size / 3).is_power_of_two() {
+    map.reserve(room_to_add(map.size))
+  }
 }
+
+// Asking for more room than a Map can have would stop the program before the queue was full.
+fn room_to_add(size: Size) -> Int {
+  claim size + result < 1 << 32
+
+  min(size / 2, max_entries - size)
+}
+
+expect room_to_add(3 << 10) == 3 << 9
+expect room_to_add(3 << 30) == (1 << 30) - 1
 
 // A NaN is neither before nor after anything, so in the heap it would put other entries out of
 // order too. It's the only ordered value that doesn't equal itself.
