@@ -91,7 +91,7 @@ simd fn find_first<P: Ordered + Owned>(priorities: [P], arrivals: [Int]) -> Int 
   var lowest: read P = priorities[0]
   for at in 0..row_size {
     invariant 0 <= first < row_size and identical(lowest, priorities[first])
-    invariant every other in 0..at { not (priorities[other] < lowest) }
+    invariant every other in 0..at { not (priorities[other] < lowest) }  // It's the lowest so far.
 
     spec first = if priorities[at] < lowest { at } else { first }
     lowest = if priorities[at] < lowest { priorities[at] } else { lowest }

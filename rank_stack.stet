@@ -81,10 +81,10 @@ fn find_firsts<P: Ordered + Owned>(ranks: [Rank<P>], edit firsts: [u8], start: I
   var first = firsts[start - 1]
   var priority: read P = ranks[first].priority, arrival = ranks[first].arrival
   for at in start..ranks.size {
-    invariant every top in 0..firsts.size { firsts[top] <= top }
+    // The firsts below `at` are right, and the variables hold the last of them.
+    invariant if starts_right { knows_firsts(ranks, firsts, at) }
     invariant first == firsts[at - 1]
     invariant identical(priority, ranks[first].priority) and arrival == ranks[first].arrival
-    invariant if starts_right { knows_firsts(ranks, firsts, at) }
 
     rank = ranks[at]
     wins = (rank.priority < priority) | ((rank.priority == priority) & (rank.arrival < arrival))

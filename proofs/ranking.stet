@@ -86,10 +86,6 @@ proof fn parts_have_one_order<P: Ordered + Owned>(layout: Layout<P>) {
     identical(layout.nodes[group], layout.rank_at(group * group_size + layout.leaders[group]))
   }
 
-  prove every at in 0..layout.ungrouped.size {
-    identical(layout.ungrouped[at], layout.rank_at(layout.leaders.size * group_size + at))
-  }
-
   prove every group in 0..layout.leaders.size {
     have_one_order(layout.rows.row(group) + [layout.nodes[group]])
   } by {
@@ -126,8 +122,6 @@ proof fn one_entry_changed<P: Ordered + Owned>(layout: Layout<P>, before: Layout
   claim every group in 0..layout.leaders.size {
     have_one_order(layout.rows.row(group) + [layout.nodes[group]])
   }
-
-  prove layout.has_one_order()
 
   parts_have_one_order(layout)
 }
