@@ -146,6 +146,7 @@ pub inline fn KeyedQueue.add_or_update(edit self, key: K, take priority: P, take
   claim fails == (old priority != old priority)
   claim if fails { fails :unordered_priority }
   claim if fails { identical(self, old self) } else { @holds(key, old priority, old payload) }
+  claim @size() == (old self).size() + if succeeds and not (old self).has(key) { 1 } else { 0 }
 
   claim if succeeds {
     match (old self).stored(key) {

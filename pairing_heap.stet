@@ -24,7 +24,7 @@ pub type PairingHeap<P: Ordered + Owned> {
   pub readonly ranks: List<Rank<P>> = [],
   links: List<Links> = [],
   root: u32 = nowhere,
-  places: Places = proof_only([]),
+  places: Places = proof_only([]),  // For the proofs alone.
 }
   claim @links.size == @ranks.size and is_forest(@links, @places)
   claim @root == nowhere or is_in(@places, @root, no_list)

@@ -45,11 +45,14 @@ pub type Ranking<P: Ordered + Owned> {
   claim @rows.priorities.size == @rows.arrivals.size == @leaders.size * row_size
   claim @size() <= max_entries
   claim every at in 0..@size() { @rank_at(at).arrival < @next_arrival }
+  // The order rests on these: each leader is first in its group, and the heap and the stack each
+  // know their own first.
   claim @layout().has_one_order() and @layout().has_true_leaders()
   claim @heap.is_valid() and @rows.has_no_nan() and @ungrouped.is_valid()
+  claim every method except [push] { @next_arrival == old @next_arrival }
 
 pub fn Ranking.new() -> Ranking<P> {
-  claim result.size() == 0
+  claim result.size() == 0 and result.next_arrival == 0
 
   Ranking {
     heap: PairingHeap.new(),
@@ -92,7 +95,8 @@ pub inline fn Ranking.priority_at(self, at: u32) -> read P {
 internal inline fn Ranking.push(edit self, take priority: P) {
   proved require @size() < max_entries and priority == priority
   claim never panics except [arrivals_ran_out]
-  claim @size() == (old self).size() + 1
+  claim before arrivals_ran_out() { old @next_arrival == Int.max_value() }
+  claim @size() == (old self).size() + 1 and @next_arrival == old @next_arrival + 1
   claim identical(@rank_at(@size() - 1).priority, old priority)
   claim every other in 0..@size() - 1 {
     identical(@rank_at(other), (old self).rank_at(other))
@@ -152,7 +156,7 @@ inline fn Ranking.update(edit self, at: u32, edit priority: P, arrival: Int?) {
   }
 
   claim never panics
-  claim at < @size() == (old self).size() and @next_arrival == old @next_arrival
+  claim at < @size() == (old self).size()
   claim identical(priority, (old self).rank_at(at).priority)
   claim identical(@rank_at(at).priority, old priority)
   claim @rank_at(at).arrival == (arrival else (old self).rank_at(at).arrival)
@@ -169,7 +173,7 @@ inline fn Ranking.update(edit self, at: u32, edit priority: P, arrival: Int?) {
       if arrival is some(given) { ranks[place].arrival = given }
     })
 
-    proof one_entry_changed(@layout(), before, at)
+    proof keeps_one_order(@layout(), before, at)
     return
   }
 
@@ -183,7 +187,7 @@ inline fn Ranking.update(edit self, at: u32, edit priority: P, arrival: Int?) {
       leader = choose_leader(edit @rows, group, edit rank)
     })
 
-    proof one_entry_changed(@layout(), before, at)
+    proof keeps_one_order(@layout(), before, at)
 
     // That group's row is likely to be the next one that's searched.
     if @heap.first() is some(top) { @rows.prefetch(top) }
@@ -202,7 +206,7 @@ inline fn Ranking.update(edit self, at: u32, edit priority: P, arrival: Int?) {
     leader = member
   }
 
-  proof one_entry_changed(@layout(), before, at)
+  proof keeps_one_order(@layout(), before, at)
 }
 
 fn Ranking.make_group(edit self) {
@@ -218,7 +222,7 @@ fn Ranking.make_group(edit self) {
     @heap.push(rank)
   })
 
-  proof one_entry_changed(@layout(), before, -1)
+  proof keeps_one_order(@layout(), before, -1)
 }
 
 fn Ranking.break_last_group(edit self) {
@@ -234,7 +238,7 @@ fn Ranking.break_last_group(edit self) {
   @ungrouped.edit_from(0, (edit ranks) => @rows.pop_row(edit ranks))
   @ungrouped.push(rank)
 
-  proof one_entry_changed(@layout(), before, -1)
+  proof keeps_one_order(@layout(), before, -1)
 }
 
 // Where the rank of a member other than the leader is kept.
@@ -271,7 +275,7 @@ inline fn choose_leader<P: Ordered + Owned>(
   member
 }
 
-// The claims above are written in these terms.
+// The claims above are written in these terms, and those in proofs/ranking.stet.
 
 pub spec fn Ranking.size(self) -> Int { @leaders.size * group_size + @ungrouped.ranks.size }
 

@@ -105,7 +105,9 @@ proof fn group_has_one_order<P: Ordered + Owned>(layout: Layout<P>, group: Int) 
   }
 }
 
-proof fn one_entry_changed<P: Ordered + Owned>(layout: Layout<P>, before: Layout<P>, at: Int) {
+// The ranks still have one order if only the one at `at` has changed, to a priority that isn't NaN
+// and an arrival that no other has. If none has changed, `at` is -1.
+proof fn keeps_one_order<P: Ordered + Owned>(layout: Layout<P>, before: Layout<P>, at: Int) {
   require before.has_one_order(), layout.has_whole_groups(), layout.size() == before.size()
   require every other in 0..layout.size() {
     other == at or identical(layout.rank_at(other), before.rank_at(other))
