@@ -73,12 +73,18 @@ times as long as F64s (bench/unusual.stet).
 
 ## What's proved
 
-These hold for every call that returns. They're proved for a queue of Ints, and for the calls that
-the demo makes with Text keys and Int or F64 priorities.
+**The order.**
+- `peek` and `pop` give the entry with the lowest priority, and of those the one that arrived first.
+  They return none exactly when the queue is empty, and `pop` takes the entry that `peek` showed.
+- Nobody jumps the queue. Whatever calls are made, an entry is never taken ahead of one that was
+  waiting when it was added, unless its priority is then lower.
+- Nobody is forgotten. Taking entries until there are none gives each key once, with its own priority
+  and payload, and never a lower priority after a higher one.
 
+**What each call changes.**
 - `add` is refused exactly when the key is there already or the priority is NaN. `reprioritise` is
   refused exactly when the key is missing or the priority is NaN, and `add_or_update` only for NaN.
-  A refusal changes nothing.
+  A refusal gives the right reason, which is NaN if both apply, and changes nothing.
 - A new entry has the priority and payload that it was given, and a later arrival than every other
   entry, even if its key was in the queue before.
 - `reprioritise` changes just the entry's priority, and `add_or_update` just its priority and payload.
@@ -87,13 +93,30 @@ the demo makes with Text keys and Int or F64 priorities.
   returns it, its key is gone.
 - No call adds, removes or changes the entry of any other key.
 
+**Every call ends, and none panics,** except that adding an entry panics once a queue has counted
+2^63 - 1 arrivals. `stet add` still tells you of panics, guards and loops in the package, since it
+counts them without reading the claims. Those guards are still checked at run time.
+
+The claims are in keyedqueue.stet, and those about several calls are in proved.stet.
+
+### Where the proofs stop
+
+- **They're for particular types.** Every call is proved with each of these kinds of priority: Int,
+  F64, Text, a pair of Ints, and a record of a Text and an F64. The keys are Ints or Texts, and the
+  payloads Ints or lists of Texts. Other types run the same code. To have it proved for yours, put a
+  claim on a function of your own that calls the queue.
+- They take std's claims about Map and List as given.
+- They say nothing about time or memory. Running out of memory stops the program, and so does adding
+  to a queue that has 2^32 - 1 entries.
+
 ## What's only tested
 
-- **The order in which entries leave,** and that `peek` and `pop` find an entry whenever there is
-  one. Generated runs of calls are compared with a plain sorted list (tests/model.tests), and so are
-  a million entries (test/million.stet). After each step, pairing_heap.tests checks the whole tree,
-  and ranking.tests checks where each entry is kept and which is first.
-- **The times.** A test counts the nodes that long runs of the heap's calls visit, against a
-  logarithmic limit. It leaves out the work within a group, which the group's size limits.
-- **Which reason a refusal gives.**
-- **That calls end, and don't panic.** Each link between nodes is checked to be in range at run time.
+- **The times.** tests/costs.tests counts all the work in long runs of the queue's calls, with up to
+  16,384 Int entries and five patterns of priorities. `peek` and `add` have a constant limit, and
+  the calls that take, cancel or reprioritise have a logarithmic one. It also checks that a queue
+  which stays near one size doesn't keep regrouping. pairing_heap.tests limits the nodes that the heap
+  visits, and test/million.stet runs a million entries through the built code.
+- **Other types.** tests/model.tests compares runs of calls with a plain sorted list, on queues that
+  are large enough to use the heap. It adds tuple and record keys, tuples that hold floats, and
+  payloads that can't be copied.
+- **The words of a refusal's message.**
