@@ -134,5 +134,5 @@ fn use_every_call<K: Key + Copy + Owned, P: Ordered + Copy + Owned, V: Copy + Ow
   _ = newcomer_waits_its_turn(edit queue, entry.key, entry, [])
   _ = peek_shows_what_pop_takes(edit queue)
   _ = take_all(edit queue)
-  _ = queue.is_empty()
+  _ = (queue.size(), queue.is_empty())
 }
