@@ -138,6 +138,26 @@ test "a priority can be a record, and a payload needn't be copyable" {
   expect (try queue.pop()).payload.number == 7
 }
 
+test "a key and a payload can borrow from the caller's text" {
+  sheet: Text = "Ada:headache Ben:wrist Cho:rash"
+  var queue = KeyedQueue<Str, Int, Str>.new()
+  for line in sheet.words() {
+    (name, complaint) = line.cut(':')
+    queue.add(name, 1, try complaint)
+  }
+
+  // A key that's only looked up isn't kept, so its text is free to change.
+  var asked: Text = "Cho"
+  queue.reprioritise(asked, 0)
+  asked = "Ben"
+  cancelled = try queue.cancel(asked)
+  asked.clear()
+
+  expect cancelled == Entry<Str, Int, Str> { key: "Ben", priority: 1, payload: "wrist" }
+  expect queue.pop() == Entry<Str, Int, Str> { key: "Cho", priority: 0, payload: "rash" }
+  expect queue.pop() == Entry<Str, Int, Str> { key: "Ada", priority: 1, payload: "headache" }
+}
+
 test "each refusal says what was wrong" {
   expect "{Refusal.duplicate_key}" == "the key is already in the queue"
   expect "{Refusal.unknown_key}" == "the key isn't in the queue"
