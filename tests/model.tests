@@ -3,7 +3,7 @@ import keyedqueue { Entry, EntryView, KeyedQueue, Refusal }
 import random
 
 // The entries in the order that they arrived. A payload is the number of the step that gave it.
-type Model<K: Key + Copy + Owned, P: Ordered + Copy + Owned> { items: List<Entry<K, P, Int>> = [] }
+type Model<K: Key + Copy, P: Ordered + Copy + Owned> { items: List<Entry<K, P, Int>> = [] }
 
 fn Model.position(self, key: K) -> Int? { @items.find_where(item => item.key == key) }
 
@@ -17,6 +17,8 @@ fn Model.sorted(self) -> List<Entry<K, P, Int>> {
 fn is_nan<P: Ordered>(priority: P) -> Bool { not (priority <= priority) }
 
 fn Model.add(edit self, item: Entry<K, P, Int>) -> Refusal? {
+  from item
+
   if is_nan(item.priority) { return :unordered_priority }
   if @position(item.key) is not none { return :duplicate_key }
   @items.push(item)
@@ -31,6 +33,8 @@ fn Model.reprioritise(edit self, key: K, priority: P) -> Refusal? {
 }
 
 fn Model.add_or_update(edit self, item: Entry<K, P, Int>) -> Refusal? {
+  from item
+
   if is_nan(item.priority) { return :unordered_priority }
   if @position(item.key) is some(at) { @items[at] = item } else { @items.push(item) }
   none
@@ -47,13 +51,15 @@ fn refusal_of(call: fn() fails Refusal) -> Refusal? {
 
 type Step<K, P> = add(K, P) | reprioritise(K, P) | add_or_update(K, P) | pop | cancel(K) | get(K)
 
-// A payload that carries a step's number. A ticket can't be copied or compared.
+// A payload that carries a step's number. A ticket can't be copied or compared, and a note holds a
+// borrow.
 trait Numbered {
   with_number(number: Int) -> Self
   number(self) -> Int
 }
 
 unique type Ticket { printed: Text }
+type Note { heading: Str, step: Int }
 
 Int is Numbered {
   fn with_number(number: Int) -> Int { number }
@@ -63,6 +69,11 @@ Int is Numbered {
 Ticket is Numbered {
   fn with_number(number: Int) -> Ticket { Ticket { printed: "{number}" } }
   fn number(self) -> Int { @printed.to_int() else panic("a ticket has a number on it") }
+}
+
+Note is Numbered {
+  fn with_number(number: Int) -> Note { Note { heading: "step", step: number } }
+  fn number(self) -> Int { @step }
 }
 
 fn item_taken<K: Copy, P: Copy, V: Numbered>(entry: Entry<K, P, V>?) -> Entry<K, P, Int>? {
@@ -78,7 +89,8 @@ fn item_shown<K: Copy, P: Copy, V: Numbered>(view: EntryView<K, P, V>?) -> Entry
 }
 
 // Takes each step in both, and then empties the queue. Returns the most entries that it held.
-fn agrees_with_model<K: Key + Copy + Owned, P: Ordered + Copy + Owned, V: Numbered + Owned>(
+// It asks no more of keys and payloads than SPEC.md does, so it only compiles if no call does.
+fn agrees_with_model<K: Key + Copy, P: Ordered + Copy + Owned, V: Numbered>(
   steps: [Step<K, P>],
 ) -> ignorable Int {
   var queue = KeyedQueue<K, P, V>.new(), model = Model<K, P> {}, most_entries = 0
@@ -159,6 +171,15 @@ test "long runs agree with a sorted list" (seed: u32, has_many_ties: Bool) {
   agrees_with_model<Int, Int, Int>(List.filled_by(600, _ => random_step(edit rng, 100, priorities)))
 }
 
+test "borrowed keys and payloads agree with a sorted list" (seed: u32) {
+  var rng = random.new(seed)
+  names = List.filled_by(200, name_of)
+  steps = List.filled_by(600, _ => random_step(edit rng, names.size, 5))
+  agrees_with_model<Str, Int, Note>(
+    steps.map(step => step.map(key => names[key][..], priority => priority))
+  )
+}
+
 // Adds `size` entries, keeps about that many waiting through a mix of calls, and takes them all.
 // Each priority is up to `spread` after a time that rises by `pace` with each step.
 fn steady_load(size: Int, spread: Int, pace: Int) -> List<Step<Int, Int>> {
@@ -184,7 +205,7 @@ test "a triage desk's load agrees with a sorted list" {
 
 // Fills the queue, and then takes entries out faster than they come, so that groups are made and
 // broken up. The queue has to hold four groups of 33, or its heap would have little to do.
-fn agrees_for_types<K: Key + Copy + Owned, P: Ordered + Copy + Owned>(
+fn agrees_for_types<K: Key + Copy, P: Ordered + Copy + Owned>(
   seed: u32,
   key_of: fn(Int) -> K,
   priorities: [P],
