@@ -42,10 +42,12 @@ demo/main.stet has a fuller triage desk, and a route planner. To build and run i
 
 An entry has a `key`, a `priority` and a `payload`. `peek` and `get` lend them, with no copy.
 
-- **A key** is anything that can be the key of a Map, and **a payload** is any owned value.
-- **A priority** is anything that has `<`: a number, a text, a time, a tuple, or a record that says
-  `is Ordered`. For the highest number first, negate it. For a variant, pass `Int(case)`. A priority
-  that is or contains NaN is refused with `:unordered_priority`.
+- **A key** is anything that can be the key of a Map, and **a payload** is any value that doesn't say
+  `must finish`. Either can be a borrow, such as a Str. To use a Str from `peek` or `get` while you
+  change the queue, first copy it to a Text.
+- **A priority** is any owned value that has `<`: a number, a Text, a time, a tuple, or a record that
+  says `is Ordered`. For the highest number first, negate it. For a variant, pass `Int(case)`. A
+  priority that is or contains NaN is refused with `:unordered_priority`.
 - **A refused call changes nothing** in the queue. It drops the payload that it was given, so if
   yours can't be copied, ask `has` before you `add`.
 - **An occasional call is slow.** The first `pop` after a million `add`s may visit every group.
@@ -117,6 +119,6 @@ The claims are in keyedqueue.stet, and those about several calls are in proved.s
   which stays near one size doesn't keep regrouping. pairing_heap.tests limits the nodes that the heap
   visits, and test/million.stet runs a million entries through the built code.
 - **Other types.** tests/model.tests compares runs of calls with a plain sorted list, on queues that
-  are large enough to use the heap. It adds tuple and record keys, tuples that hold floats, and
-  payloads that can't be copied.
+  are large enough to use the heap. It adds tuple and record keys, tuples that hold floats, borrowed
+  keys and payloads, and payloads that can't be copied.
 - **The words of a refusal's message.**

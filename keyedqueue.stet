@@ -25,7 +25,7 @@ Refusal is Shown {
 }
 
 // A queue with keys of type K, priorities of type P and payloads of type V.
-pub type KeyedQueue<K: Key + Copy + Owned, P: Ordered + Owned, V: Owned> {
+pub type KeyedQueue<K: Key + Copy, P: Ordered + Owned, V> {
   // An entry has the same position in both of these, so neither has to store links to the other.
   payloads: Map<K, V>,
   ranking: Ranking<P>,
@@ -91,6 +91,7 @@ pub inline fn KeyedQueue.peek(self) -> EntryView<K, P, V>? {
 
 // Adds an entry behind all those with the same priority, in amortised constant time.
 pub inline fn KeyedQueue.add(edit self, key: K, take priority: P, take payload: V) fails Refusal {
+  from key
   claim never panics except [arrivals_ran_out]
   claim terminates
   claim fails == ((old self).has(key) or old priority != old priority)
@@ -141,6 +142,7 @@ pub inline fn KeyedQueue.reprioritise(edit self, key: K, take priority: P) fails
 // entry keeps its arrival. The only refusal is `:unordered_priority`.
 pub inline fn KeyedQueue.add_or_update(edit self, key: K, take priority: P, take payload: V)
     fails Refusal {
+  from key
   claim never panics except [arrivals_ran_out]
   claim terminates
   claim fails == (old priority != old priority)
@@ -188,6 +190,7 @@ pub inline fn KeyedQueue.pop(edit self) -> Entry<K, P, V>? {
 // Takes a key's entry out of the queue, in amortised logarithmic time. Returns none if the key
 // isn't in the queue.
 pub inline fn KeyedQueue.cancel(edit self, key: K) -> Entry<K, P, V>? {
+  from self
   claim never panics
   claim terminates
   claim result?.key == if (old self).has(key) { some(key) } else { none }
