@@ -31,10 +31,15 @@ pub type KeyedQueue<K: Key + Copy, P: Ordered + Owned, V> {
   ranking: Ranking<P>,
 }
   claim @payloads.size == @ranking.size()
+  // Only a new entry uses up an arrival.
+  claim every pub method {
+    @arrival_count() == (old self).arrival_count() + max(@size() - (old self).size(), 0)
+  }
 
 pub fn KeyedQueue.new() -> KeyedQueue<K, P, V> {
   claim never panics
   claim terminates
+  claim result.arrival_count() == 0
   claim result.size() == 0 and every key: K { result.stored(key) is none }
 
   KeyedQueue { payloads: Map(), ranking: Ranking.new() }
@@ -93,6 +98,7 @@ pub inline fn KeyedQueue.peek(self) -> EntryView<K, P, V>? {
 pub inline fn KeyedQueue.add(edit self, key: K, take priority: P, take payload: V) fails Refusal {
   from key
   claim never panics except [arrivals_ran_out]
+  claim before arrivals_ran_out() { (old self).arrival_count() == Int.max_value() }
   claim terminates
   claim fails == ((old self).has(key) or old priority != old priority)
   claim (fails :unordered_priority) == (old priority != old priority)
@@ -144,6 +150,7 @@ pub inline fn KeyedQueue.add_or_update(edit self, key: K, take priority: P, take
     fails Refusal {
   from key
   claim never panics except [arrivals_ran_out]
+  claim before arrivals_ran_out() { (old self).arrival_count() == Int.max_value() }
   claim terminates
   claim fails == (old priority != old priority)
   claim if fails { fails :unordered_priority }
@@ -257,6 +264,9 @@ pub spec fn KeyedQueue.stored(self, key: K) -> Stored<P, V>? {
   rank = @ranking.rank_at(at)
   Stored { priority: rank.priority, arrival: rank.arrival, payload: @payloads.value_at(at) }
 }
+
+// How many entries the queue has ever been given.
+pub spec fn KeyedQueue.arrival_count(self) -> Int { @ranking.arrival_count() }
 
 pub spec fn KeyedQueue.holds(self, key: K, priority: P, payload: V) -> Bool {
   @stored(key) is some(found)

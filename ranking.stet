@@ -279,6 +279,8 @@ inline fn choose_leader<P: Ordered + Owned>(
 
 pub spec fn Ranking.size(self) -> Int { @leaders.size * group_size + @ungrouped.ranks.size }
 
+pub spec fn Ranking.arrival_count(self) -> Int { @next_arrival }
+
 pub spec fn Ranking.rank_at(self, at: Int) -> Rank<P> {
   require 0 <= at < @size()
 
