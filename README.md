@@ -114,10 +114,11 @@ The claims are in keyedqueue.stet, and those about several calls are in proved.s
 ## What's only tested
 
 - **The times.** tests/costs.tests counts all the work in long runs of the queue's calls, with up to
-  16,384 Int entries and five patterns of priorities. `peek` and `add` have a constant limit, and
-  the calls that take, cancel or reprioritise have a logarithmic one. It also checks that a queue
-  which stays near one size doesn't keep regrouping. pairing_heap.tests limits the nodes that the heap
-  visits, and test/million.stet runs a million entries through the built code.
+  16,384 Int entries and five patterns of priorities. `peek`, `add`, the lookups and `size` have a
+  constant limit, and the calls that take, cancel or reprioritise have a logarithmic one. A queue that
+  goes up and down by four entries or fewer doesn't keep regrouping, and one that does keep regrouping
+  has a logarithmic limit too. pairing_heap.tests limits the nodes that the heap visits, and
+  test/million.stet runs a million entries through the built code.
 - **Other types.** tests/model.tests compares runs of calls with a plain sorted list, on queues that
   are large enough to use the heap. It adds tuple and record keys, tuples that hold floats, borrowed
   keys and payloads, and payloads that can't be copied.

@@ -1,6 +1,6 @@
-// Runs a million entries through each call, and compares the order that they leave in with a sort.
-// Rising priorities give one node a million children, and falling ones make a chain a million deep,
-// so recursion would overflow the stack here, and a call that took linear time would never finish.
+// Runs a million entries through each call that changes the queue, and compares the order that they
+// leave in with a sort. They make 30,000 groups. Rising priorities give one node all the others as
+// children, and falling ones make one long chain.
 import keyedqueue { KeyedQueue }
 import random
 

@@ -68,6 +68,14 @@ test "peeking takes the same work at any size" {
   expect stays_within(32, start, size, (edit load, _) => { _ = load.queue.peek() })
 }
 
+// Half of the keys aren't in the queue.
+test "looking up a key or asking the size takes the same work at any size" {
+  size = 1 << each(log_sizes)
+  expect stays_within(110, Load.new(size, :scattered), 2 * size, (edit load, key) => {
+    _ = (load.queue.has(key), load.queue.get(key), load.queue.size(), load.queue.is_empty())
+  })
+}
+
 test "adding takes the same work at any size" {
   size = 1 << each(log_sizes)
   start = Load.new(0, each(Pattern.all))
@@ -122,16 +130,28 @@ test "reprioritising or updating takes logarithmic work for each call" {
   })
 }
 
+// Given each number in turn, this adds `swing` entries to a queue of `size`, and then cancels them.
+fn Load.go_up_and_down(edit self, size: Int, swing: Int, number: Int) {
+  step = number % (2 * swing)
+  if step < swing { @add(size + step) } else { _ = @queue.cancel(size + 2 * swing - 1 - step) }
+}
+
 // The sizes cover the first two groups, and two points at which the Map grows.
 test "a queue that goes up and down by a few entries doesn't keep regrouping or growing" {
   size = each(List.filled_by(80, size => size) + [3070, 3071, 3072, 4094, 4095, 4096])
   swing = each(1, 4)
   expect stays_within(90, Load.new(size, :rising), max(4 * size, 400), (edit load, number) => {
-    step = number % (2 * swing)
-    if step < swing {
-      load.add(size + step)
-    } else {
-      _ = load.queue.cancel(size + 2 * swing - 1 - step)
-    }
+    load.go_up_and_down(size, swing, number)
+  })
+}
+
+// From one short of a whole number of groups, a swing of six makes a group and breaks it up again.
+// No calls can do that more often, so this is where its cost is hardest to hide.
+test "a queue that does keep regrouping takes logarithmic work for each call" {
+  log_size = each(log_sizes)
+  size = (1 << log_size) / 33 * 33 - 1
+  start = Load.new(size, each(Pattern.all))
+  expect stays_within(280 + 5 * log_size, start, 2 * size, (edit load, number) => {
+    load.go_up_and_down(size, 6, number)
   })
 }
