@@ -119,6 +119,8 @@ The claims are in keyedqueue.stet, and those about several calls are in proved.s
   goes up and down by four entries or fewer doesn't keep regrouping, and one that does keep regrouping
   has a logarithmic limit too. pairing_heap.tests limits the nodes that the heap visits, and
   test/million.stet runs a million entries through the built code.
+- **Memory.** tests/memory.tests checks that a queue which is filled again allocates nothing more, and
+  that `peek` and `get` copy nothing.
 - **Other types.** tests/model.tests compares runs of calls with a plain sorted list, on queues that
   are large enough to use the heap. It adds tuple and record keys, tuples that hold floats, borrowed
   keys and payloads, and payloads that can't be copied.

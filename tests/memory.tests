@@ -1,0 +1,39 @@
+// Checks what the queue asks the heap for.
+import keyedqueue { KeyedQueue }
+import random
+import sim
+
+// Adds `size` entries with keys from `first_key` on, moves and cancels some, and takes the rest.
+fn fill_and_empty(edit queue: KeyedQueue<Int, Int, Int>, first_key: Int, size: Int) {
+  var rng = random.new(first_key)
+  for key in first_key..first_key + size { queue.add(key, rng.below(1000), 0) }
+  for key in first_key..first_key + size by 3 { queue.reprioritise(key, rng.below(1000)) }
+  for key in first_key..first_key + size by 5 { _ = queue.cancel(key) }
+  while queue.pop() is not none {}
+}
+
+// The sizes are too few for a group, a few groups, and just enough for the Map to grow early.
+test "new entries reuse the memory of those that have left" {
+  size = each(20, 200, 3072)
+  var queue = KeyedQueue<Int, Int, Int>.new()
+  expect sim.bytes_allocated(() => fill_and_empty(edit queue, 0, size)) > 0
+  for round in 1..20 {
+    expect sim.bytes_allocated(() => fill_and_empty(edit queue, round * size, size)) == 0
+  }
+}
+
+test "peek and get copy nothing" {
+  long_text = "long enough to be on the heap".repeat(4)
+  keys = List.filled_by(100, number => "{number} {long_text}")
+  var queue = KeyedQueue<Text, Text, Text>.new(), shown = 0
+  for key in keys { queue.add(key, key, long_text) }
+
+  allocated = sim.bytes_allocated(() => {
+    for key in keys {
+      if queue.get(key) is some(view) and view.priority == key { shown += 1 }
+      if queue.peek() is some(view) and view.payload == long_text { shown += 1 }
+    }
+  })
+
+  expect shown == 2 * keys.size and allocated == 0
+}
