@@ -125,3 +125,5 @@ The claims are in keyedqueue.stet, and those about several calls are in proved.s
   are large enough to use the heap. It adds tuple and record keys, tuples that hold floats, borrowed
   keys and payloads, and payloads that can't be copied.
 - **The words of a refusal's message.**
+- **The example above.** test/readme.sh releases it in a new project, and checks that doing so needs
+  none of the proofs.
