@@ -8,6 +8,13 @@
   leaves first, as a route planner needs.
 - What if a priority has no consistent ordering? SPEC.md leaves that to the user, but one NaN would
   quietly put other entries out of order. So a priority that isn't equal to itself is refused.
+- Should a refused `add` hand its payload back? Today it's dropped, so a file is closed and a cleanup
+  runs, though the queue doesn't change. Handing it back would make the refusal a result that callers
+  match on. It's also one thing that a `must finish` payload would need, and SPEC.md says "any payload".
+- Should a priority be allowed to be a borrow, such as a Str? Keys and payloads can be. A priority has
+  to be owned, so a Str is copied to a Text.
+- Should adding to a full queue be refused? At 2^32 - 1 entries it stops the program, as a Map does.
+  A refusal would give every caller one more case to handle.
 
 ## Rules that must always hold
 1. Entries leave exactly as they would from a list sorted by priority and then by arrival.

@@ -48,8 +48,9 @@ An entry has a `key`, a `priority` and a `payload`. `peek` and `get` lend them, 
 - **A priority** is any owned value that has `<`: a number, a Text, a time, a tuple, or a record that
   says `is Ordered`. For the highest number first, negate it. For a variant, pass `Int(case)`. A
   priority that is or contains NaN is refused with `:unordered_priority`.
-- **A refused call changes nothing** in the queue. It drops the payload that it was given, so if
-  yours can't be copied, ask `has` before you `add`.
+- **A refused call changes nothing** in the queue. It drops the payload that it was given, which runs
+  its cleanup if it has one, as a file does. So if yours can't be copied, check for the key and for NaN
+  before you `add`. `add_or_update` also drops the payload that it replaces.
 - **An occasional call is slow.** The first `pop` after a million `add`s may visit every group.
 - **Memory** is reused as entries leave, and is freed when the queue is dropped. Like a Map, a queue
   holds up to 2^32 - 1 entries.
@@ -97,7 +98,8 @@ times as long as F64s (bench/unusual.stet).
 
 **Every call ends, and none panics,** except that adding an entry panics once a queue has counted
 2^63 - 1 arrivals. `stet add` still tells you of panics, guards and loops in the package, since it
-counts them without reading the claims. Those guards are still checked at run time.
+counts them without reading the claims. Those guards are still checked at run time. A program that says
+`must not panic` can't use the queue, but one that says `must only panic explicitly` can.
 
 The claims are in keyedqueue.stet, and those about several calls are in proved.stet.
 
@@ -105,8 +107,8 @@ The claims are in keyedqueue.stet, and those about several calls are in proved.s
 
 - **They're for particular types.** Every call is proved with each of these kinds of priority: Int,
   F64, Text, a pair of Ints, and a record of a Text and an F64. The keys are Ints or Texts, and the
-  payloads Ints or lists of Texts. Other types run the same code. To have it proved for yours, put a
-  claim on a function of your own that calls the queue.
+  payloads Ints or lists of Texts. Other types run the same code. If a function of yours calls the
+  queue and has a claim, Stet proves for your types what that claim relies on, and not all of the above.
 - They take std's claims about Map and List as given.
 - They say nothing about time or memory. Running out of memory stops the program, and so does adding
   to a queue that has 2^32 - 1 entries.
