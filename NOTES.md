@@ -1,20 +1,7 @@
 # Notes
 
 ## Open questions
-- Does "on a pairing heap" mean a node for each entry? For speed, a node stands for a fixed group of
-  33 entries, and is ranked by the first of them. Up to 37 more wait outside the heap until they fill
-  a group. It's still a two-pass pairing heap that orders the groups and gives the time bounds.
-- Which end of the ordering is urgent? SPEC.md says "sorted by priority", so the lowest priority
-  leaves first, as a route planner needs.
-- What if a priority has no consistent ordering? SPEC.md leaves that to the user, but one NaN would
-  quietly put other entries out of order. So a priority that isn't equal to itself is refused.
-- Should a refused `add` hand its payload back? Today it's dropped, so a file is closed and a cleanup
-  runs, though the queue doesn't change. Handing it back would make the refusal a result that callers
-  match on. It's also one thing that a `must finish` payload would need, and SPEC.md says "any payload".
-- Should a priority be allowed to be a borrow, such as a Str? Keys and payloads can be. A priority has
-  to be owned, so a Str is copied to a Text.
-- Should adding to a full queue be refused? At 2^32 - 1 entries it stops the program, as a Map does.
-  A refusal would give every caller one more case to handle.
+None.
 
 ## Rules that must always hold
 1. Entries leave exactly as they would from a list sorted by priority and then by arrival.
@@ -23,8 +10,18 @@
 3. A key is in the queue at most once. Adding it again is refused, and a refusal changes nothing.
 4. Reprioritising keeps an entry's arrival. Cancelling it and adding it again is a new arrival.
 5. Peeking takes constant time and adding is cheap. Taking, cancelling and reprioritising take
-   amortised logarithmic time, whatever the order of the calls.
+   amortised logarithmic time, whatever the order of the calls, including those on the whole line.
+6. The listed line, and each place in it, are exactly what taking entries one by one would give.
+7. A queue that's restored from its list by arrival answers every later call as the original would.
+8. Changing many entries leaves the queue as the same changes made one at a time would, or is refused
+   and changes nothing. The user's function is asked exactly once about each entry.
+9. Listing entries or finding a place changes nothing, copies no payload and uses up no arrival.
+10. A place in line costs at most one pass, and the first n one pass plus logarithmic work for each
+    entry listed. Listing by arrival and changing many entries cost no more than a sort.
 
 ## Other rules
 - If a call has both a NaN priority and a duplicate or unknown key, it's refused for the priority.
 - The priorities 0.0 and -0.0 tie, and infinities are allowed.
+- Reprioritising all asks about every entry even if an earlier answer was NaN.
+- The order in which the user's function is asked isn't promised, and can differ in a restored queue.
+  So rule 7 is for a function whose answer depends on the entry, and not on what it was asked before.
