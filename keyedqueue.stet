@@ -94,6 +94,10 @@ pub inline fn KeyedQueue.peek(self) -> EntryView<K, P, V>? {
   @view_at(try @ranking.first())
 }
 
+// Says how many entries would leave before a key's, in one pass over the queue. Returns none if the
+// key isn't in the queue.
+pub fn KeyedQueue.place_in_line(self, key: K) -> Size? { @ranking.count_ahead(try @position(key)) }
+
 // Adds an entry behind all those with the same priority, in amortised constant time.
 pub inline fn KeyedQueue.add(edit self, key: K, take priority: P, take payload: V) fails Refusal {
   from key

@@ -7,6 +7,14 @@ pub inline fn Rank.comes_before(self, other: Rank<P>) -> Bool {
   @priority < other.priority or (@priority == other.priority and @arrival < other.arrival)
 }
 
+// A rank that's borrowed from a list, and its position there. A priority may have no way to be
+// copied.
+pub data RankView<P: Ordered + Owned> { priority: read P, arrival: Int, at: u32 }
+
+pub inline fn RankView.comes_before(self, other: RankView<P>) -> Bool {
+  @priority < other.priority or (@priority == other.priority and @arrival < other.arrival)
+}
+
 // The claims about order, in every module, are written in these terms. They don't call
 // `comes_before`, so that a slip in it can't change them too.
 

@@ -13,7 +13,7 @@
 //     members  a b C d e    =>    node  C    row  a b e d
 
 import ./pairing_heap { PairingHeap }
-import ./rank { Rank, have_one_order, is_first }
+import ./rank { Rank, RankView, have_one_order, is_first }
 import ./rank_rows { RankRows, row_size }
 import ./rank_stack { RankStack }
 
@@ -89,6 +89,34 @@ pub inline fn Ranking.priority_at(self, at: u32) -> read P {
   leader = @leaders[group]
   if member == leader { return @heap.ranks[group].priority }
   @rows.priorities[place_in_rows(group, member, leader)]
+}
+
+// The position after the last entry.
+inline fn Ranking.end(self) -> u32 { u32(@leaders.size * group_size + @ungrouped.ranks.size) }
+
+inline fn Ranking.arrival_at(self, at: u32) -> Int {
+  group = at / group_size
+  if group >= @leaders.size {
+    return @ungrouped.ranks[at - @leaders.size * group_size].arrival
+  }
+
+  member = at % group_size
+  leader = @leaders[group]
+  if member == leader { return @heap.ranks[group].arrival }
+  @rows.arrivals[place_in_rows(group, member, leader)]
+}
+
+inline fn Ranking.view_at(self, at: u32) -> RankView<P> {
+  RankView { priority: @priority_at(at), arrival: @arrival_at(at), at }
+}
+
+// Counts the entries that come before the one at `at`.
+pub fn Ranking.count_ahead(self, at: u32) -> Size {
+  own = @view_at(at)
+  var ahead = 0
+  for other in 0..@end() { ahead += Int(@view_at(other).comes_before(own)) }
+
+  ahead
 }
 
 // Adds an entry at the end of the list, as the latest arrival.

@@ -155,3 +155,11 @@ test "a queue that does keep regrouping takes logarithmic work for each call" {
     load.go_up_and_down(size, 6, number)
   })
 }
+
+test "a place in line takes one pass" {
+  size = 1 << each(log_sizes)
+  start = Load.new(size, each(Pattern.all))
+  expect stays_within(11 * size, start, 16, (edit load, number) => {
+    _ = load.queue.place_in_line(number * 7919 % size)
+  })
+}

@@ -49,7 +49,14 @@ fn refusal_of(call: fn() fails Refusal) -> Refusal? {
   none
 }
 
-type Step<K, P> = add(K, P) | reprioritise(K, P) | add_or_update(K, P) | pop | cancel(K) | get(K)
+type Step<K, P> =
+  | add(K, P)
+  | reprioritise(K, P)
+  | add_or_update(K, P)
+  | pop
+  | cancel(K)
+  | get(K)
+  | place_in_line(K)
 
 // A payload that carries a step's number. A ticket can't be copied or compared, and a note holds a
 // borrow.
@@ -115,6 +122,9 @@ fn agrees_with_model<K: Key + Copy, P: Ordered + Copy + Owned, V: Numbered>(
         expect item_shown(queue.get(key)) == expected
         expect queue.has(key) == (expected is not none)
       }
+      :place_in_line(key) => {
+        expect queue.place_in_line(key) == model.sorted().find_where(item => item.key == key)
+      }
     }
 
     expect queue.size() == model.items.size and queue.is_empty() == model.items.is_empty()
@@ -139,6 +149,7 @@ fn Step.map<K, P, NewKey, NewPriority>(
     :pop => :pop
     :cancel(key) => :cancel(key_of(key))
     :get(key) => :get(key_of(key))
+    :place_in_line(key) => :place_in_line(key_of(key))
   }
 }
 
@@ -164,20 +175,42 @@ fn random_step(edit rng: random.Rng, keys: Int, priorities: Int) -> Step<Int, In
   }
 }
 
+// Returns the steps as they are, and then with calls on the whole line mixed in. Those can shrink
+// or reshape the queue, so the run without them reaches states that the other doesn't.
+fn both_runs(
+  edit rng: random.Rng,
+  steps: [Step<Int, Int>],
+  keys: Int,
+) -> List<List<Step<Int, Int>>> {
+  var mixed = List<Step<Int, Int>>()
+  for step in steps {
+    mixed.push(step)
+    match rng.below(100) {
+      0..=9 => mixed.push(:place_in_line(rng.below(keys)))
+      else => {}
+    }
+  }
+
+  [steps, mixed]
+}
+
 // Generated lists are too short to grow a deep tree.
 test "long runs agree with a sorted list" (seed: u32, has_many_ties: Bool) {
   var rng = random.new(seed)
   priorities = if has_many_ties { 3 } else { 1000 }
-  agrees_with_model<Int, Int, Int>(List.filled_by(600, _ => random_step(edit rng, 100, priorities)))
+  steps = List.filled_by(600, _ => random_step(edit rng, 100, priorities))
+  for run in both_runs(edit rng, steps, 100) { agrees_with_model<Int, Int, Int>(run) }
 }
 
 test "borrowed keys and payloads agree with a sorted list" (seed: u32) {
   var rng = random.new(seed)
   names = List.filled_by(200, name_of)
   steps = List.filled_by(600, _ => random_step(edit rng, names.size, 5))
-  agrees_with_model<Str, Int, Note>(
-    steps.map(step => step.map(key => names[key][..], priority => priority))
-  )
+  for run in both_runs(edit rng, steps, names.size) {
+    agrees_with_model<Str, Int, Note>(
+      run.map(step => step.map(key => names[key][..], priority => priority))
+    )
+  }
 }
 
 // Adds `size` entries, keeps about that many waiting through a mix of calls, and takes them all.
@@ -218,8 +251,11 @@ fn agrees_for_types<K: Key + Copy, P: Ordered + Copy + Owned>(
     steps.push(if rng.below(2) == 0 { :pop } else { :cancel(rng.below(keys)) })
   }
 
-  typed = steps.map(step => step.map(key_of, choice => copy priorities[choice]))
-  expect agrees_with_model<K, P, Ticket>(typed) >= 4 * 33 + 5
+  (filling, rest) = (steps[..keys], steps[keys..])
+  for run in both_runs(edit rng, rest, keys) {
+    typed = (filling + run).map(step => step.map(key_of, choice => copy priorities[choice]))
+    expect agrees_with_model<K, P, Ticket>(typed) >= 4 * 33 + 5
+  }
 }
 
 const nan = 0.0 / 0.0

@@ -1,0 +1,40 @@
+// The calls that see or change the whole line, on small examples.
+import keyedqueue { KeyedQueue }
+
+type Desk = KeyedQueue<Text, Int, Text>
+
+const patients: List<(Text, Int)> = [("Ada", 3), ("Ben", 2), ("Cho", 3), ("Dev", 1), ("Eve", 2)]
+
+fn five_waiting() -> Desk {
+  var desk = Desk.new()
+  for (name, priority) in patients { desk.add(name, priority, "{name}'s notes") }
+  desk
+}
+
+// Writes an entry as "Ada:3", followed by its payload if that isn't the one that it started with.
+fn describe<P: Shown>(name: Str, priority: P, payload: Str) -> Text {
+  "{name}:{priority}" + if payload == "{name}'s notes" { "" } else { "({payload})" }
+}
+
+fn take_all(edit desk: Desk) -> Text {
+  var taken = List<Text>()
+  while desk.pop() is some(entry) {
+    taken.push(describe(entry.key, entry.priority, entry.payload))
+  }
+
+  taken.join(" ")
+}
+
+test "a place in line is the number of entries ahead" {
+  var desk = five_waiting()
+  expect desk.place_in_line("Dev") == 0
+  expect desk.place_in_line("Eve") == 2
+  expect desk.place_in_line("Cho") == 4
+  expect desk.place_in_line("Zed") is none
+  expect take_all(edit desk) == "Dev:1 Ben:2 Eve:2 Ada:3 Cho:3"
+}
+
+test "an empty queue has no line" {
+  desk = Desk.new()
+  expect desk.place_in_line("Ada") is none
+}
