@@ -94,6 +94,12 @@ pub inline fn KeyedQueue.peek(self) -> EntryView<K, P, V>? {
   @view_at(try @ranking.first())
 }
 
+// Lists the first `count` entries in the order that they would leave, or all of them if there are
+// fewer. It takes at most one pass over the queue, and logarithmic work for each entry listed.
+pub fn KeyedQueue.first_entries(self, count: Int) -> List<EntryView<K, P, V>> {
+  @ranking.first_positions(count).map(at => @view_at(at))
+}
+
 // Says how many entries would leave before a key's, in one pass over the queue. Returns none if the
 // key isn't in the queue.
 pub fn KeyedQueue.place_in_line(self, key: K) -> Size? { @ranking.count_ahead(try @position(key)) }

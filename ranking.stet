@@ -119,6 +119,30 @@ pub fn Ranking.count_ahead(self, at: u32) -> Size {
   ahead
 }
 
+// Returns the positions of the first `count` entries, in order.
+//
+// The pairing heap only reveals its order as it's changed, so this keeps a binary heap of the
+// entries that could be next. A group's other members can't be until their leader is listed.
+pub fn Ranking.first_positions(self, count: Int) -> List<u32> {
+  grouped = @leaders.size * group_size
+  leaders = List.filled_by(@leaders.size, group => @view_at(@leader_of(group)))
+  ungrouped = List.filled_by(@ungrouped.ranks.size, place => @view_at(u32(grouped + place)))
+  var candidates = Heap.of(leaders + ungrouped, RankView.comes_before), listed = List<u32>()
+  while listed.size < count and candidates.pop(RankView.comes_before) is some(next) {
+    listed.push(next.at)
+    group = next.at / group_size
+    if next.at >= grouped or next.at != @leader_of(group) { continue }
+
+    for at in group * group_size..(group + 1) * group_size {
+      if at != next.at { candidates.push(@view_at(at), RankView.comes_before) }
+    }
+  }
+
+  listed
+}
+
+inline fn Ranking.leader_of(self, group: Int) -> u32 { u32(group * group_size + @leaders[group]) }
+
 // Adds an entry at the end of the list, as the latest arrival.
 internal inline fn Ranking.push(edit self, take priority: P) {
   proved require @size() < max_entries and priority == priority

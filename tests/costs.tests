@@ -156,6 +156,17 @@ test "a queue that does keep regrouping takes logarithmic work for each call" {
   })
 }
 
+// The pass is over the groups' leaders, so it's less work than looking at every entry.
+test "the first entries take one pass, and logarithmic work for each" {
+  log_size = each(log_sizes)
+  size = 1 << log_size
+  count = each(1, 10, size / 32, size)
+  start = Load.new(size, each(Pattern.all))
+  expect stays_within(3000 + 3 * size + count * (600 + 30 * log_size), start, 4, (edit load, _) => {
+    _ = load.queue.first_entries(count)
+  })
+}
+
 test "a place in line takes one pass" {
   size = 1 << each(log_sizes)
   start = Load.new(size, each(Pattern.all))

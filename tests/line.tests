@@ -1,5 +1,5 @@
 // The calls that see or change the whole line, on small examples.
-import keyedqueue { KeyedQueue }
+import keyedqueue { EntryView, KeyedQueue }
 
 type Desk = KeyedQueue<Text, Int, Text>
 
@@ -16,6 +16,10 @@ fn describe<P: Shown>(name: Str, priority: P, payload: Str) -> Text {
   "{name}:{priority}" + if payload == "{name}'s notes" { "" } else { "({payload})" }
 }
 
+fn shown<P: Shown>(views: [EntryView<Text, P, Text>]) -> Text {
+  views.map(view => describe(view.key, view.priority, view.payload)).join(" ")
+}
+
 fn take_all(edit desk: Desk) -> Text {
   var taken = List<Text>()
   while desk.pop() is some(entry) {
@@ -23,6 +27,14 @@ fn take_all(edit desk: Desk) -> Text {
   }
 
   taken.join(" ")
+}
+
+test "the first entries are listed in the order that they would leave" {
+  var desk = five_waiting()
+  expect shown(desk.first_entries(3)) == "Dev:1 Ben:2 Eve:2"
+  expect shown(desk.first_entries(each(5, 99, Int.max_value()))) == "Dev:1 Ben:2 Eve:2 Ada:3 Cho:3"
+  expect desk.first_entries(each(0, -1, Int.min_value())).is_empty()
+  expect take_all(edit desk) == "Dev:1 Ben:2 Eve:2 Ada:3 Cho:3"
 }
 
 test "a place in line is the number of entries ahead" {
@@ -36,5 +48,6 @@ test "a place in line is the number of entries ahead" {
 
 test "an empty queue has no line" {
   desk = Desk.new()
+  expect desk.first_entries(5).is_empty()
   expect desk.place_in_line("Ada") is none
 }

@@ -56,6 +56,7 @@ type Step<K, P> =
   | pop
   | cancel(K)
   | get(K)
+  | first_entries(Int)
   | place_in_line(K)
 
 // A payload that carries a step's number. A ticket can't be copied or compared, and a note holds a
@@ -95,6 +96,12 @@ fn item_shown<K: Copy, P: Copy, V: Numbered>(view: EntryView<K, P, V>?) -> Entry
   })
 }
 
+fn items_shown<K: Copy, P: Copy, V: Numbered>(
+  views: [EntryView<K, P, V>],
+) -> List<Entry<K, P, Int>> {
+  views.filter_map(view => item_shown(some(view)))
+}
+
 // Takes each step in both, and then empties the queue. Returns the most entries that it held.
 // It asks no more of keys and payloads than SPEC.md does, so it only compiles if no call does.
 fn agrees_with_model<K: Key + Copy, P: Ordered + Copy + Owned, V: Numbered>(
@@ -121,6 +128,9 @@ fn agrees_with_model<K: Key + Copy, P: Ordered + Copy + Owned, V: Numbered>(
         expected = model.position(key).map(at => model.items[at])
         expect item_shown(queue.get(key)) == expected
         expect queue.has(key) == (expected is not none)
+      }
+      :first_entries(count) => {
+        expect items_shown(queue.first_entries(count)) == model.sorted().first_items(max(count, 0))
       }
       :place_in_line(key) => {
         expect queue.place_in_line(key) == model.sorted().find_where(item => item.key == key)
@@ -149,6 +159,7 @@ fn Step.map<K, P, NewKey, NewPriority>(
     :pop => :pop
     :cancel(key) => :cancel(key_of(key))
     :get(key) => :get(key_of(key))
+    :first_entries(count) => :first_entries(count)
     :place_in_line(key) => :place_in_line(key_of(key))
   }
 }
@@ -187,6 +198,7 @@ fn both_runs(
     mixed.push(step)
     match rng.below(100) {
       0..=9 => mixed.push(:place_in_line(rng.below(keys)))
+      10..=14 => mixed.push(:first_entries(rng.below(keys)))
       else => {}
     }
   }
