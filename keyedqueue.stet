@@ -104,6 +104,12 @@ pub fn KeyedQueue.first_entries(self, count: Int) -> List<EntryView<K, P, V>> {
 // key isn't in the queue.
 pub fn KeyedQueue.place_in_line(self, key: K) -> Size? { @ranking.count_ahead(try @position(key)) }
 
+// Lists every entry, earliest arrival first, in the time of a sort. Adding them in that order to an
+// empty queue makes one that answers every call as this one would.
+pub fn KeyedQueue.by_arrival(self) -> List<EntryView<K, P, V>> {
+  @ranking.positions_by_arrival().map(at => @view_at(at))
+}
+
 // Adds an entry behind all those with the same priority, in amortised constant time.
 pub inline fn KeyedQueue.add(edit self, key: K, take priority: P, take payload: V) fails Refusal {
   from key

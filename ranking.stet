@@ -141,6 +141,13 @@ pub fn Ranking.first_positions(self, count: Int) -> List<u32> {
   listed
 }
 
+// Returns every position, earliest arrival first.
+pub fn Ranking.positions_by_arrival(self) -> List<u32> {
+  var arrivals = List.filled_by(@end(), at => (@arrival_at(u32(at)), u32(at)))
+  arrivals.sort_by_int(((arrival, _)) => arrival)
+  arrivals.map(((_, at)) => at)
+}
+
 inline fn Ranking.leader_of(self, group: Int) -> u32 { u32(group * group_size + @leaders[group]) }
 
 // Adds an entry at the end of the list, as the latest arrival.

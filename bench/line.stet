@@ -1,4 +1,4 @@
-// Times the calls on the whole line, beside a copy of the queue. The argument is
+// Times the calls on the whole line, beside a copy and a sort of the queue. The argument is
 // the number of entries, 100,000 by default.
 import keyedqueue { KeyedQueue }
 import random
@@ -26,15 +26,28 @@ fn run(pattern: Str, size: Int, priority_of: fn(Int) -> Int) {
     start.add("{number}", priority_of(number), "broken wrist, case {number}")
   }
 
+  // Entries that leave and come back put the queue's list out of the order of arrival.
+  for number in 0..size by 3 {
+    entry = start.cancel("{number}") else panic("every key is put back")
+    start.add(entry.key, entry.priority, entry.payload)
+  }
+
   Console.print(pattern)
   report("copy", start, (edit desk) => {
     var other = copy desk
     Int(other.pop() is not none)
   })
 
+  report("sort", start, (edit desk) => {
+    var entries = desk.by_arrival()
+    entries.sort_with((a, b) => a.priority < b.priority)
+    entries.size
+  })
+
   report("first 10", start, (edit desk) => desk.first_entries(10).size)
   report("first all", start, (edit desk) => desk.first_entries(size).size)
   report("place in line", start, (edit desk) => desk.place_in_line("0") else -1)
+  report("by arrival", start, (edit desk) => desk.by_arrival().size)
 }
 
 fn main() -> u8 {

@@ -174,3 +174,23 @@ test "a place in line takes one pass" {
     _ = load.queue.place_in_line(number * 7919 % size)
   })
 }
+
+// A queue in which a third of the entries have left and come back, so that it isn't kept in the
+// order of arrival.
+fn Load.churned(size: Int, pattern: Pattern) -> Load {
+  var load = Load.new(size, pattern)
+  for number in 0..size by 3 {
+    key = number * 7919 % size
+    _ = load.queue.cancel(key)
+    load.add(key)
+  }
+
+  load
+}
+
+// Arrivals are Ints, so the sort is a radix sort.
+test "listing by arrival takes the work of a sort" {
+  size = 1 << each(log_sizes)
+  start = Load.churned(size, each(Pattern.all))
+  expect stays_within(135 * size, start, 4, (edit load, _) => { _ = load.queue.by_arrival() })
+}

@@ -46,8 +46,28 @@ test "a place in line is the number of entries ahead" {
   expect take_all(edit desk) == "Dev:1 Ben:2 Eve:2 Ada:3 Cho:3"
 }
 
+test "the list by arrival has each entry's present priority and payload" {
+  var desk = five_waiting()
+  desk.reprioritise("Ada", 2)
+  _ = desk.cancel("Ben")
+  desk.add("Ben", 2, "Ben's notes")
+  desk.add_or_update("Cho", 3, "new")
+  expect shown(desk.by_arrival()) == "Ada:2 Cho:3(new) Dev:1 Eve:2 Ben:2"
+  expect shown(desk.first_entries(5)) == "Dev:1 Ada:2 Eve:2 Ben:2 Cho:3(new)"
+}
+
+test "a restored queue breaks later ties as the original does" {
+  var original = five_waiting(), restored = Desk.new()
+  for entry in original.by_arrival() { restored.add(entry.key, entry.priority, entry.payload) }
+
+  edit desk = if each(true, false) { original } else { restored }
+  desk.reprioritise("Cho", 2)
+  desk.add("Fay", 2, "Fay's notes")
+  expect take_all(edit desk) == "Dev:1 Ben:2 Cho:2 Eve:2 Fay:2 Ada:3"
+}
+
 test "an empty queue has no line" {
   desk = Desk.new()
-  expect desk.first_entries(5).is_empty()
+  expect desk.first_entries(5).is_empty() and desk.by_arrival().is_empty()
   expect desk.place_in_line("Ada") is none
 }

@@ -37,3 +37,16 @@ test "peek and get copy nothing" {
 
   expect shown == 2 * keys.size and allocated == 0
 }
+
+test "listing entries copies no key, priority or payload, and finding a place allocates nothing" {
+  allocated = [1, 1000].map(length => {
+    var queue = KeyedQueue<Text, Text, Text>.new()
+    keys = List.filled_by(100, number => "{number} " + "x".repeat(length))
+    for key in keys { queue.add(key, key, key) }
+
+    expect sim.bytes_allocated(() => { _ = queue.place_in_line(keys[50]) }) == 0
+    sim.bytes_allocated(() => { _ = (queue.first_entries(100), queue.by_arrival()) })
+  })
+
+  expect allocated[0] == allocated[1]
+}

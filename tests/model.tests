@@ -58,6 +58,8 @@ type Step<K, P> =
   | get(K)
   | first_entries(Int)
   | place_in_line(K)
+  | by_arrival
+  | restart
 
 // A payload that carries a step's number. A ticket can't be copied or compared, and a note holds a
 // borrow.
@@ -135,6 +137,15 @@ fn agrees_with_model<K: Key + Copy, P: Ordered + Copy + Owned, V: Numbered>(
       :place_in_line(key) => {
         expect queue.place_in_line(key) == model.sorted().find_where(item => item.key == key)
       }
+      :by_arrival => expect items_shown(queue.by_arrival()) == model.items
+      // The model carries on as it was, so from here on it stands for the original queue.
+      :restart => {
+        expect items_shown(queue.by_arrival()) == model.items
+        queue = KeyedQueue.new()
+        for item in model.items {
+          queue.add(item.key, item.priority, V.with_number(item.payload))
+        }
+      }
     }
 
     expect queue.size() == model.items.size and queue.is_empty() == model.items.is_empty()
@@ -161,6 +172,8 @@ fn Step.map<K, P, NewKey, NewPriority>(
     :get(key) => :get(key_of(key))
     :first_entries(count) => :first_entries(count)
     :place_in_line(key) => :place_in_line(key_of(key))
+    :by_arrival => :by_arrival
+    :restart => :restart
   }
 }
 
@@ -199,6 +212,8 @@ fn both_runs(
     match rng.below(100) {
       0..=9 => mixed.push(:place_in_line(rng.below(keys)))
       10..=14 => mixed.push(:first_entries(rng.below(keys)))
+      15..=17 => mixed.push(:by_arrival)
+      18 => mixed.push(:restart)
       else => {}
     }
   }
