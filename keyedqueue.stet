@@ -226,6 +226,48 @@ pub inline fn KeyedQueue.cancel(edit self, key: K) -> Entry<K, P, V>? {
   @remove_at(try @position(key))
 }
 
+// Takes out every entry that `matches`, and returns them in the order that they would have left, in
+// the time of a sort. `matches` is asked once about each entry, in no promised order.
+pub fn KeyedQueue.cancel_where(
+  edit self,
+  matches: fn(EntryView<K, P, V>) -> Bool,
+) -> List<Entry<K, P, V>> {
+  from self
+
+  leaves = @ask_about_each(matches)
+
+  // A removal moves the last entry into the gap, so going backwards only moves those that stay.
+  var leavers = List<Leaver<K, P, V>>()
+  for at in reverse 0..leaves.size {
+    if not leaves[at] { continue }
+    arrival = @ranking.arrival_at(u32(at))
+    leavers.push(Leaver { arrival, entry: @remove_at(u32(at)) })
+  }
+
+  leavers.sort_with(Leaver.comes_before)
+  var cancelled = List<Entry<K, P, V>>()
+  cancelled.reserve(leavers.size)
+  for leaver in take leavers { cancelled.push(take leaver.entry) }
+  cancelled
+}
+
+// A cancelled entry, with the arrival that it had.
+data Leaver<K, P: Ordered, V> { entry: Entry<K, P, V>, arrival: Int }
+
+inline fn Leaver.comes_before(self, other: Leaver<K, P, V>) -> Bool {
+  @entry.priority < other.entry.priority
+    or (@entry.priority == other.entry.priority and @arrival < other.arrival)
+}
+
+// Returns the user's answer for each position. Nothing changes until all of them are in, so a
+// function that panics leaves the queue whole.
+inline fn KeyedQueue.ask_about_each<K, P, V, Answer: Owned>(
+  self,
+  ask: fn(EntryView<K, P, V>) -> Answer,
+) -> List<Answer> {
+  List.filled_by(@payloads.size, at => ask(@view_at(u32(at))))
+}
+
 fn KeyedQueue.position(self, key: K) -> u32? { u32(try @payloads.position(key)) }
 
 inline fn KeyedQueue.remove_at(edit self, at: u32) -> Entry<K, P, V> {

@@ -94,7 +94,7 @@ pub inline fn Ranking.priority_at(self, at: u32) -> read P {
 // The position after the last entry.
 inline fn Ranking.end(self) -> u32 { u32(@leaders.size * group_size + @ungrouped.ranks.size) }
 
-inline fn Ranking.arrival_at(self, at: u32) -> Int {
+pub inline fn Ranking.arrival_at(self, at: u32) -> Int {
   group = at / group_size
   if group >= @leaders.size {
     return @ungrouped.ranks[at - @leaders.size * group_size].arrival

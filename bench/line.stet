@@ -48,6 +48,12 @@ fn run(pattern: Str, size: Int, priority_of: fn(Int) -> Int) {
   report("first all", start, (edit desk) => desk.first_entries(size).size)
   report("place in line", start, (edit desk) => desk.place_in_line("0") else -1)
   report("by arrival", start, (edit desk) => desk.by_arrival().size)
+  report("cancel none", start, (edit desk) => desk.cancel_where(_ => false).size)
+  report("cancel half", start, (edit desk) => {
+    desk.cancel_where(entry => entry.key[entry.key.size - 1] % 2 == 0).size
+  })
+
+  report("cancel all", start, (edit desk) => desk.cancel_where(_ => true).size)
 }
 
 fn main() -> u8 {

@@ -194,3 +194,12 @@ test "listing by arrival takes the work of a sort" {
   start = Load.churned(size, each(Pattern.all))
   expect stays_within(135 * size, start, 4, (edit load, _) => { _ = load.queue.by_arrival() })
 }
+
+test "cancelling all that match takes the work of a sort" {
+  (log_size, one_in) = (each(log_sizes), each(1, 2, 33))
+  size = 1 << log_size
+  start = Load.churned(size, each(Pattern.all))
+  expect stays_within((320 + 15 * log_size) * size, start, 1, (edit load, _) => {
+    _ = load.queue.cancel_where(entry => entry.key % one_in == 0)
+  })
+}

@@ -66,8 +66,43 @@ test "a restored queue breaks later ties as the original does" {
   expect take_all(edit desk) == "Dev:1 Ben:2 Cho:2 Eve:2 Fay:2 Ada:3"
 }
 
+test "cancelling all that match hands them back in the order that they would have left" {
+  var desk = five_waiting()
+  cancelled = desk.cancel_where(entry => entry.priority >= 2 and entry.key != "Eve")
+  expect cancelled.map(entry => describe(entry.key, entry.priority, entry.payload))
+    == ["Ben:2", "Ada:3", "Cho:3"]
+  expect desk.size() == 2
+
+  desk.add("Ben", 2, "Ben's notes")
+  expect take_all(edit desk) == "Dev:1 Eve:2 Ben:2"
+}
+
+port Beds {
+  release(name: Str)
+}
+
+unique type Bed { name: Text } cleanup Beds.release(name)
+
+fn released() -> Text { Beds.release.calls.map(call => call.args.name).join(" ") }
+
+test "a payload that's cancelled with others isn't cleaned up until the caller drops it" {
+  var desk = KeyedQueue<Text, Int, Bed>.new()
+  for (name, priority) in patients { desk.add(name, priority, Bed { name }) }
+
+  cancelled = desk.cancel_where(entry => entry.priority >= 2 and entry.payload.name != "Eve")
+  expect cancelled.map(entry => copy entry.payload.name) == ["Ben", "Ada", "Cho"]
+  expect desk.size() == 2 and released() == ""
+
+  _ = take cancelled
+  expect released() == "Ben Ada Cho"
+
+  desk.add("Ben", 2, Bed { name: "Ben" })
+  expect desk.first_entries(5).map(entry => copy entry.payload.name) == ["Dev", "Eve", "Ben"]
+}
+
 test "an empty queue has no line" {
-  desk = Desk.new()
+  var desk = Desk.new()
   expect desk.first_entries(5).is_empty() and desk.by_arrival().is_empty()
   expect desk.place_in_line("Ada") is none
+  expect desk.cancel_where(_ => panic("there's nobody to ask about")).is_empty()
 }

@@ -44,10 +44,30 @@ fn Model.remove(edit self, key: K) -> Entry<K, P, Int>? { @items.remove(try @pos
 
 fn Model.pop(edit self) -> Entry<K, P, Int>? { @remove((try @sorted().first()).key) }
 
+fn Model.cancel_where(edit self, rule: Rule) -> List<Entry<K, P, Int>> {
+  picked = @sorted().filter(item => rule.picks(item.payload))
+  for item in picked { _ = @remove(item.key) }
+  picked
+}
+
+// Checks what a user's function is shown, and returns the payload, which no other entry has.
+fn Model.check_shown<K, P, V: Numbered>(self, view: EntryView<K, P, V>) -> Int {
+  expect item_shown(some(view)) == @position(view.key).map(at => @items[at])
+  view.payload.number()
+}
+
+fn Model.payloads(self) -> List<Int> { @items.map(item => item.payload).sorted() }
+
 fn refusal_of(call: fn() fails Refusal) -> Refusal? {
   call() catch refusal { return refusal }
   none
 }
+
+// Picks entries by their payloads: those that leave `remainder` when divided by `divisor`.
+data Rule { divisor: Divisor, remainder: Small }
+type Divisor = Int where 1 <= it <= 20
+
+fn Rule.picks(self, payload: Int) -> Bool { payload % @divisor == @remainder }
 
 type Step<K, P> =
   | add(K, P)
@@ -60,6 +80,7 @@ type Step<K, P> =
   | place_in_line(K)
   | by_arrival
   | restart
+  | cancel_where(Rule)
 
 // A payload that carries a step's number. A ticket can't be copied or compared, and a note holds a
 // borrow.
@@ -146,6 +167,18 @@ fn agrees_with_model<K: Key + Copy, P: Ordered + Copy + Owned, V: Numbered>(
           queue.add(item.key, item.priority, V.with_number(item.payload))
         }
       }
+      :cancel_where(rule) => {
+        var asked = List<Int>()
+        entries = queue.cancel_where(view => {
+          asked.push(model.check_shown(view))
+          rule.picks(view.payload.number())
+        })
+
+        var cancelled = List<Entry<K, P, Int>?>()
+        for entry in take entries { cancelled.push(item_taken(some(entry))) }
+        expect asked.sorted() == model.payloads()
+        expect cancelled == model.cancel_where(rule).map(item => some(item))
+      }
     }
 
     expect queue.size() == model.items.size and queue.is_empty() == model.items.is_empty()
@@ -174,6 +207,7 @@ fn Step.map<K, P, NewKey, NewPriority>(
     :place_in_line(key) => :place_in_line(key_of(key))
     :by_arrival => :by_arrival
     :restart => :restart
+    :cancel_where(rule) => :cancel_where(rule)
   }
 }
 
@@ -199,6 +233,10 @@ fn random_step(edit rng: random.Rng, keys: Int, priorities: Int) -> Step<Int, In
   }
 }
 
+fn random_rule(edit rng: random.Rng) -> Rule {
+  Rule { divisor: 1 + rng.below(20), remainder: rng.below(3) }
+}
+
 // Returns the steps as they are, and then with calls on the whole line mixed in. Those can shrink
 // or reshape the queue, so the run without them reaches states that the other doesn't.
 fn both_runs(
@@ -214,6 +252,7 @@ fn both_runs(
       10..=14 => mixed.push(:first_entries(rng.below(keys)))
       15..=17 => mixed.push(:by_arrival)
       18 => mixed.push(:restart)
+      19 => mixed.push(:cancel_where(random_rule(edit rng)))
       else => {}
     }
   }
