@@ -251,6 +251,17 @@ pub fn KeyedQueue.cancel_where(
   cancelled
 }
 
+// Gives each entry the priority that `new_priority` returns for it, in the time of a sort. Entries
+// keep their arrivals. `new_priority` is asked once about each entry, in no promised order. The
+// only refusal is `:unordered_priority`, and then no entry changes.
+pub fn KeyedQueue.reprioritise_all(edit self, new_priority: fn(EntryView<K, P, V>) -> P)
+    fails Refusal {
+  priorities = @ask_about_each(new_priority)
+  if not priorities.all(can_be_ordered) { fail :unordered_priority }
+
+  @ranking.set_priorities(priorities)
+}
+
 // A cancelled entry, with the arrival that it had.
 data Leaver<K, P: Ordered, V> { entry: Entry<K, P, V>, arrival: Int }
 

@@ -186,6 +186,18 @@ internal inline fn Ranking.set_priority(edit self, at: u32, take priority: P) {
   @update(at, edit priority, none)
 }
 
+// Gives each entry the priority that's at its position in `priorities`.
+internal fn Ranking.set_priorities(edit self, take priorities: List<P>) {
+  // Changing a leader means a search of its group. If each leader fell behind in its turn, that
+  // would be a search for every entry, so the leaders go last.
+  leaders = List.filled_by(@leaders.size, group => @leader_of(group))
+  for at in 0..@end() {
+    if leaders.get(at / group_size) != at { @update(at, edit priorities[at], none) }
+  }
+
+  for at in leaders { @update(at, edit priorities[at], none) }
+}
+
 // Removes an entry and returns its priority. The list's last entry moves into its place.
 internal inline fn Ranking.remove(edit self, at: u32) -> P {
   proved require at < @size()

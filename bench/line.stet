@@ -20,6 +20,12 @@ fn report(name: Str, start: Desk, work: fn(edit Desk) -> Int fails keyedqueue.Re
   Console.print("  {name.pad_end(22)}{milliseconds.to_fixed(3).pad_start(9)} ms  ({checksum})")
 }
 
+// This takes an entry too, so that work which is put off until then is counted.
+fn reprioritise(edit desk: Desk, change: fn(Int) -> Int) -> Int {
+  desk.reprioritise_all(entry => change(entry.priority))
+  desk.pop()?.priority else 0
+}
+
 fn run(pattern: Str, size: Int, priority_of: fn(Int) -> Int) {
   var start = Desk.new()
   for number in 0..size {
@@ -54,6 +60,9 @@ fn run(pattern: Str, size: Int, priority_of: fn(Int) -> Int) {
   })
 
   report("cancel all", start, (edit desk) => desk.cancel_where(_ => true).size)
+  report("raise all a little", start, (edit desk) => reprioritise(edit desk, now => now - 1))
+  report("lower all a lot", start, (edit desk) => reprioritise(edit desk, now => now + (1 << 41)))
+  report("reverse all", start, (edit desk) => reprioritise(edit desk, now => -now))
 }
 
 fn main() -> u8 {

@@ -203,3 +203,15 @@ test "cancelling all that match takes the work of a sort" {
     _ = load.queue.cancel_where(entry => entry.key % one_in == 0)
   })
 }
+
+// Moving every entry far back is the hardest case, since each one in turn can be its group's
+// leader.
+test "reprioritising all takes no more than the work of a sort" {
+  size = 1 << each(log_sizes)
+  (factor, shift) = (each(1, 0, -1), each(10_000_000, 0, -10_000_000))
+  expect stays_within(140 * size, Load.churned(size, each(Pattern.all)), 1, (edit load, _) => {
+    load.queue.reprioritise_all(entry => entry.priority * factor + shift) catch _ {
+      panic("an Int can be ordered")
+    }
+  })
+}

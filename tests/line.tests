@@ -100,9 +100,32 @@ test "a payload that's cancelled with others isn't cleaned up until the caller d
   expect desk.first_entries(5).map(entry => copy entry.payload.name) == ["Dev", "Eve", "Ben"]
 }
 
+test "after reprioritising all, new ties go by arrival and not by the earlier order" {
+  var desk = five_waiting()
+  desk.reprioritise_all(entry => max(entry.priority - 1, 1))
+  expect shown(desk.first_entries(5)) == "Ben:1 Dev:1 Eve:1 Ada:2 Cho:2"
+  desk.reprioritise_all(_ => 7)
+  expect take_all(edit desk) == "Ada:7 Ben:7 Cho:7 Dev:7 Eve:7"
+}
+
+test "one NaN refuses every new priority, though each entry is still asked about" {
+  var desk = KeyedQueue<Text, F64, Text>.new(), asked = List<Text>()
+  for (name, priority) in patients { desk.add(name, F64(priority), "{name}'s notes") }
+
+  unlucky = each("Ada", "Cho", "Eve")
+  expect desk.reprioritise_all(entry => {
+    asked.push(entry.key)
+    if entry.key == unlucky { 0.0 / 0.0 } else { 0.0 }
+  }) fails :unordered_priority
+
+  expect asked.sorted() == ["Ada", "Ben", "Cho", "Dev", "Eve"]
+  expect shown(desk.first_entries(5)) == "Dev:1 Ben:2 Eve:2 Ada:3 Cho:3"
+}
+
 test "an empty queue has no line" {
   var desk = Desk.new()
   expect desk.first_entries(5).is_empty() and desk.by_arrival().is_empty()
   expect desk.place_in_line("Ada") is none
   expect desk.cancel_where(_ => panic("there's nobody to ask about")).is_empty()
+  expect desk.reprioritise_all(_ => panic("there's nobody to ask about")) succeeds
 }

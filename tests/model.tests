@@ -50,6 +50,17 @@ fn Model.cancel_where(edit self, rule: Rule) -> List<Entry<K, P, Int>> {
   picked
 }
 
+fn Model.reprioritise_all(edit self, rule: Rule, choices: [P]) -> Refusal? {
+  var changed = copy self
+  for item in @items {
+    priority = rule.new_priority(choices, item.priority, item.payload)
+    if changed.reprioritise(item.key, priority) is some(refusal) { return refusal }
+  }
+
+  self = changed
+  none
+}
+
 // Checks what a user's function is shown, and returns the payload, which no other entry has.
 fn Model.check_shown<K, P, V: Numbered>(self, view: EntryView<K, P, V>) -> Int {
   expect item_shown(some(view)) == @position(view.key).map(at => @items[at])
@@ -69,6 +80,12 @@ type Divisor = Int where 1 <= it <= 20
 
 fn Rule.picks(self, payload: Int) -> Bool { payload % @divisor == @remainder }
 
+// An entry that's picked gets one of the choices, and any other keeps its priority.
+fn Rule.new_priority<P: Copy + Owned>(self, choices: [P], priority: P, payload: Int) -> P {
+  if choices.is_empty() or not @picks(payload) { return priority }
+  choices[payload / @divisor % choices.size]
+}
+
 type Step<K, P> =
   | add(K, P)
   | reprioritise(K, P)
@@ -81,6 +98,7 @@ type Step<K, P> =
   | by_arrival
   | restart
   | cancel_where(Rule)
+  | reprioritise_all(Rule, List<P>)
 
 // A payload that carries a step's number. A ticket can't be copied or compared, and a note holds a
 // borrow.
@@ -179,6 +197,16 @@ fn agrees_with_model<K: Key + Copy, P: Ordered + Copy + Owned, V: Numbered>(
         expect asked.sorted() == model.payloads()
         expect cancelled == model.cancel_where(rule).map(item => some(item))
       }
+      :reprioritise_all(rule, choices) => {
+        var asked = List<Int>()
+        refusal = refusal_of(() => queue.reprioritise_all(view => {
+          asked.push(model.check_shown(view))
+          rule.new_priority(choices, view.priority, view.payload.number())
+        }))
+
+        expect asked.sorted() == model.payloads()
+        expect refusal == model.reprioritise_all(rule, choices)
+      }
     }
 
     expect queue.size() == model.items.size and queue.is_empty() == model.items.is_empty()
@@ -208,6 +236,7 @@ fn Step.map<K, P, NewKey, NewPriority>(
     :by_arrival => :by_arrival
     :restart => :restart
     :cancel_where(rule) => :cancel_where(rule)
+    :reprioritise_all(rule, choices) => :reprioritise_all(rule, choices.map(priority_of))
   }
 }
 
@@ -234,7 +263,8 @@ fn random_step(edit rng: random.Rng, keys: Int, priorities: Int) -> Step<Int, In
 }
 
 fn random_rule(edit rng: random.Rng) -> Rule {
-  Rule { divisor: 1 + rng.below(20), remainder: rng.below(3) }
+  divisor = 1 + rng.below(if rng.below(2) == 0 { 3 } else { 20 })
+  Rule { divisor, remainder: rng.below(2) }
 }
 
 // Returns the steps as they are, and then with calls on the whole line mixed in. Those can shrink
@@ -243,6 +273,7 @@ fn both_runs(
   edit rng: random.Rng,
   steps: [Step<Int, Int>],
   keys: Int,
+  priorities: Int,
 ) -> List<List<Step<Int, Int>>> {
   var mixed = List<Step<Int, Int>>()
   for step in steps {
@@ -253,6 +284,10 @@ fn both_runs(
       15..=17 => mixed.push(:by_arrival)
       18 => mixed.push(:restart)
       19 => mixed.push(:cancel_where(random_rule(edit rng)))
+      20..=21 => {
+        choices = List.filled_by(1 + rng.below(8), _ => rng.below(priorities))
+        mixed.push(:reprioritise_all(random_rule(edit rng), choices))
+      }
       else => {}
     }
   }
@@ -265,14 +300,14 @@ test "long runs agree with a sorted list" (seed: u32, has_many_ties: Bool) {
   var rng = random.new(seed)
   priorities = if has_many_ties { 3 } else { 1000 }
   steps = List.filled_by(600, _ => random_step(edit rng, 100, priorities))
-  for run in both_runs(edit rng, steps, 100) { agrees_with_model<Int, Int, Int>(run) }
+  for run in both_runs(edit rng, steps, 100, priorities) { agrees_with_model<Int, Int, Int>(run) }
 }
 
 test "borrowed keys and payloads agree with a sorted list" (seed: u32) {
   var rng = random.new(seed)
   names = List.filled_by(200, name_of)
   steps = List.filled_by(600, _ => random_step(edit rng, names.size, 5))
-  for run in both_runs(edit rng, steps, names.size) {
+  for run in both_runs(edit rng, steps, names.size, 5) {
     agrees_with_model<Str, Int, Note>(
       run.map(step => step.map(key => names[key][..], priority => priority))
     )
@@ -318,7 +353,7 @@ fn agrees_for_types<K: Key + Copy, P: Ordered + Copy + Owned>(
   }
 
   (filling, rest) = (steps[..keys], steps[keys..])
-  for run in both_runs(edit rng, rest, keys) {
+  for run in both_runs(edit rng, rest, keys, priorities.size) {
     typed = (filling + run).map(step => step.map(key_of, choice => copy priorities[choice]))
     expect agrees_with_model<K, P, Ticket>(typed) >= 4 * 33 + 5
   }
