@@ -209,9 +209,24 @@ test "cancelling all that match takes the work of a sort" {
 test "reprioritising all takes no more than the work of a sort" {
   size = 1 << each(log_sizes)
   (factor, shift) = (each(1, 0, -1), each(10_000_000, 0, -10_000_000))
-  expect stays_within(140 * size, Load.churned(size, each(Pattern.all)), 1, (edit load, _) => {
+  expect stays_within(110 * size, Load.churned(size, each(Pattern.all)), 1, (edit load, _) => {
     load.queue.reprioritise_all(entry => entry.priority * factor + shift) catch _ {
       panic("an Int can be ordered")
     }
   })
+}
+
+test "peeking, adding and taking keep their limits after many entries are changed" {
+  log_size = each(log_sizes)
+  size = 1 << log_size
+  var start = Load.new(2 * size, each(Pattern.all))
+  _ = start.queue.cancel_where(entry => entry.key % 2 == 0)
+  start.queue.reprioritise_all(entry => -entry.priority / 2)
+
+  expect stays_within(32, start, size, (edit load, _) => { _ = load.queue.peek() })
+  expect stays_within(190, start, size, (edit load, number) => load.add(2 * number))
+
+  // This limit is from a queue that had the same changes one at a time. It's over `removal_limit`,
+  // since in a new queue of tied entries half of the pops need no search.
+  expect stays_within(800 + 40 * log_size, start, size, (edit load, _) => { _ = load.queue.pop() })
 }

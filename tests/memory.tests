@@ -22,6 +22,16 @@ test "new entries reuse the memory of those that have left" {
   }
 }
 
+test "a queue still reuses its memory after many entries are changed" {
+  size = each(20, 200, 3072)
+  var queue = KeyedQueue<Int, Int, Int>.new()
+  fill_and_empty(edit queue, 0, size)
+  for key in 0..size { queue.add(key, key % 7, 0) }
+  queue.reprioritise_all(entry => -entry.priority)
+  _ = queue.cancel_where(_ => true)
+  expect sim.bytes_allocated(() => fill_and_empty(edit queue, size, size)) == 0
+}
+
 test "peek and get copy nothing" {
   long_text = "long enough to be on the heap".repeat(4)
   keys = List.filled_by(100, number => "{number} {long_text}")
