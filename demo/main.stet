@@ -1,12 +1,38 @@
 // Two programs that use the package: a clinic's triage desk, and a route planner.
+import json { Json }
 import keyedqueue { KeyedQueue }
 
 type Urgency = critical | urgent | routine
 
 // The key is a patient's name, and the payload is their complaint. A variant has no ordering of its
 // own, so the priority is the position of its case.
+type Desk = KeyedQueue<Text, Int, Text>
+
+fn show_board(waiting: Desk) {
+  Console.print("Next: {waiting.first_entries(3).map(patient => copy patient.key).join(", ")}")
+}
+
+data SavedPatient { name: Text, urgency: Int, complaint: Text }
+SavedPatient is Json
+
+// The order of the list is all that's needed to bring the arrivals back.
+fn save(waiting: Desk) -> Text {
+  json.encode(waiting.by_arrival().map(patient => {
+    SavedPatient { name: patient.key, urgency: patient.priority, complaint: patient.payload }
+  }))
+}
+
+fn restore(saved: Str) -> Desk {
+  var waiting = Desk.new()
+  for patient in json.decode<List<SavedPatient>>(saved) {
+    waiting.add(patient.name, patient.urgency, patient.complaint)
+  }
+
+  waiting
+}
+
 fn run_triage_desk() {
-  var waiting = KeyedQueue<Text, Int, Text>.new()
+  var waiting = Desk.new()
   waiting.add("Ada", Int(Urgency.routine), "headache")
   waiting.add("Ben", Int(Urgency.urgent), "broken wrist")
   waiting.add("Cho", Int(Urgency.routine), "rash")
@@ -16,8 +42,17 @@ fn run_triage_desk() {
     Console.print("Ben is already waiting")
   }
 
+  show_board(waiting)
+  if waiting.place_in_line("Cho") is some(ahead) { Console.print("Cho has {ahead} ahead") }
+
+  // A real desk would keep this text in a file.
+  saved = save(waiting)
+  Console.print("The desk restarts")
+  waiting = restore(saved)
+
   // Ada gets worse. She came in before Ben, so she's now ahead of him.
   waiting.reprioritise("Ada", Int(Urgency.urgent))
+  show_board(waiting)
 
   if waiting.cancel("Cho") is some(patient) { Console.print("{patient.key} went home") }
 

@@ -6,6 +6,10 @@ test "the demo sees the patients in order, and finds the shortest route" {
   expect code == 0
   expect stdout.out.utf8_lossy() == """
     Ben is already waiting
+    Next: Dev, Ben, Ada
+    Cho has 3 ahead
+    The desk restarts
+    Next: Dev, Ada, Ben
     Cho went home
     Dev is seen for: chest pain
     Ada is seen for: headache
