@@ -97,16 +97,48 @@ pub inline fn KeyedQueue.peek(self) -> EntryView<K, P, V>? {
 // Lists the first `count` entries in the order that they would leave, or all of them if there are
 // fewer. It takes at most one pass over the queue, and logarithmic work for each entry listed.
 pub fn KeyedQueue.first_entries(self, count: Int) -> List<EntryView<K, P, V>> {
+  claim never panics
+  claim terminates
+  claim result.size == max(min(count, @size()), 0) and @holds_all(result)
+
+  // Those who would leave before an entry are exactly those listed before it.
+  claim every place in 0..result.size {
+    every other: K {
+      @leaves_before(other, result[place].key)
+        == any earlier in 0..place { result[earlier].key == other }
+    }
+  }
+
   @ranking.first_positions(count).map(at => @view_at(at))
 }
 
 // Says how many entries would leave before a key's, in one pass over the queue. Returns none if the
 // key isn't in the queue.
-pub fn KeyedQueue.place_in_line(self, key: K) -> Size? { @ranking.count_ahead(try @position(key)) }
+pub fn KeyedQueue.place_in_line(self, key: K) -> Size? {
+  claim never panics
+  claim terminates
+  claim (result is not none) == @has(key)
+  claim if result is some(place) { place == @count_ahead(key) }
+
+  @ranking.count_ahead(try @position(key))
+}
 
 // Lists every entry, earliest arrival first, in the time of a sort. Adding them in that order to an
 // empty queue makes one that answers every call as this one would.
 pub fn KeyedQueue.by_arrival(self) -> List<EntryView<K, P, V>> {
+  claim never panics
+  claim terminates
+  claim result.size == @size() and @holds_all(result)
+  claim every key: K {
+    if @has(key) {
+      any view in result { view.key == key }
+    }
+  }
+
+  claim every later in 0..result.size {
+    every earlier in 0..later { @arrived_before(result[earlier].key, result[later].key) }
+  }
+
   @ranking.positions_by_arrival().map(at => @view_at(at))
 }
 
@@ -343,6 +375,10 @@ pub spec fn KeyedQueue.holds(self, key: K, priority: P, payload: V) -> Bool {
     and identical(found.payload, payload)
 }
 
+pub spec fn KeyedQueue.holds_all(self, views: [EntryView<K, P, V>]) -> Bool {
+  every view in views { @holds(view.key, view.priority, view.payload) }
+}
+
 // Whether a key's entry would be at the front of a list sorted by priority and then by arrival.
 pub spec fn KeyedQueue.is_next(self, key: K) -> Bool {
   @stored(key) is some(first) and every other: K {
@@ -351,6 +387,24 @@ pub spec fn KeyedQueue.is_next(self, key: K) -> Bool {
         or (first.priority == waiting.priority and first.arrival < waiting.arrival)
     }
   }
+}
+
+// Whether both keys are in the queue, and `key` would be the earlier in such a list.
+pub spec fn KeyedQueue.leaves_before(self, key: K, other: K) -> Bool {
+  @stored(key) is some(first)
+    and @stored(other) is some(second)
+    and (first.priority < second.priority
+      or (first.priority == second.priority and first.arrival < second.arrival))
+}
+
+pub spec fn KeyedQueue.count_ahead(self, key: K) -> Int {
+  range_list(0, @payloads.size).count(at => {
+    0 <= at < @payloads.size and @leaves_before(@payloads.key_at(at), key)
+  })
+}
+
+pub spec fn KeyedQueue.arrived_before(self, key: K, other: K) -> Bool {
+  @stored(key) is some(first) and @stored(other) is some(second) and first.arrival < second.arrival
 }
 
 pub spec fn KeyedQueue.arrived_last(self, key: K) -> Bool {

@@ -135,4 +135,5 @@ fn use_every_call<K: Key + Copy + Owned, P: Ordered + Copy + Owned, V: Copy + Ow
   _ = peek_shows_what_pop_takes(edit queue)
   _ = take_all(edit queue)
   _ = (queue.size(), queue.is_empty())
+  _ = (queue.place_in_line(entry.key), queue.by_arrival(), queue.first_entries(1))
 }
