@@ -288,7 +288,27 @@ pub fn KeyedQueue.cancel_where(
 // only refusal is `:unordered_priority`, and then no entry changes.
 pub fn KeyedQueue.reprioritise_all(edit self, new_priority: fn(EntryView<K, P, V>) -> P)
     fails Refusal {
+  spec before = old self
+
+  claim fails == any key: K {
+    before.get(key) is some(view) and new_priority(view) != new_priority(view)
+  }
+
+  claim if fails { fails :unordered_priority and identical(self, before) }
+  claim @size() == before.size() and every key: K { @has(key) == before.has(key) }
+  claim if succeeds {
+    every key: K {
+      if before.get(key) is some(view) and before.stored(key) is some(entry) {
+        identical(@stored(key), some(Stored { ..entry, priority: new_priority(view) }))
+      }
+    }
+  }
+
   priorities = @ask_about_each(new_priority)
+  prove every at in 0..@payloads.size {
+    before.get(@payloads.key_at(at)) is some(view) and identical(priorities[at], new_priority(view))
+  }
+
   if not priorities.all(can_be_ordered) { fail :unordered_priority }
 
   @ranking.set_priorities(priorities)

@@ -111,6 +111,19 @@ pub fn peek_shows_what_pop_takes<K: Key + Copy + Owned, P: Ordered + Copy + Owne
   queue.pop()?.key == shown
 }
 
+// A call that takes a function is only proved for the functions that it's given. These look up
+// their answers, so they stand for any function that goes by the entry that it's shown.
+
+pub fn give_priorities<K: Key + Copy + Owned, P: Ordered + Copy + Owned, V: Copy + Owned>(
+  edit queue: KeyedQueue<K, P, V>,
+  priorities: Map<K, P>,
+) {
+  claim never panics
+  claim terminates
+
+  queue.reprioritise_all(entry => copy (priorities.get(entry.key) else entry.priority)) catch _ {}
+}
+
 // A generic function is only proved for the types that it's called with. These calls have all of
 // the queue, and the rules above, proved for each kind of priority.
 
@@ -136,4 +149,5 @@ fn use_every_call<K: Key + Copy + Owned, P: Ordered + Copy + Owned, V: Copy + Ow
   _ = take_all(edit queue)
   _ = (queue.size(), queue.is_empty())
   _ = (queue.place_in_line(entry.key), queue.by_arrival(), queue.first_entries(1))
+  give_priorities(edit queue, Map())
 }

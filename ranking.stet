@@ -278,14 +278,30 @@ internal inline fn Ranking.set_priority(edit self, at: u32, take priority: P) {
 
 // Gives each entry the priority that's at its position in `priorities`.
 internal fn Ranking.set_priorities(edit self, take priorities: List<P>) {
+  proved require priorities.size == @size()
+    and every priority in priorities { priority == priority }
+  spec before = old self
+  spec given = old priorities
+
+  claim never panics
+  claim @size() == before.size() and every at in 0..@size() {
+    identical(@rank_at(at), Rank { ..before.rank_at(at), priority: given[at] })
+  }
+
   // Changing a leader means a search of its group. If each leader fell behind in its turn, that
   // would be a search for every entry, so the leaders go last.
   leaders = List.filled_by(@leaders.size, group => @leader_of(group))
   for at in 0..@end() {
+    invariant @is_partly_set(before, given, priorities, at, 0)
+
     if leaders.get(at / group_size) != at { @update(at, edit priorities[at], none) }
   }
 
-  for at in leaders { @update(at, edit priorities[at], none) }
+  for group, at in leaders {
+    invariant @is_partly_set(before, given, priorities, before.size(), group)
+
+    @update(at, edit priorities[at], none)
+  }
 }
 
 // Removes an entry and returns its priority. The list's last entry moves into its place.

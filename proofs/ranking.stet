@@ -224,3 +224,25 @@ proof fn earliest_candidate_is_next<P: Ordered + Owned>(
     if is_listed(listed, at) { ranking.is_ahead(at, next.at) }
   }
 }
+
+// Setting every priority.
+
+// Whether the leaders of the first `groups` groups, and the other entries below `end`, have the
+// priorities that were `given`, and those for the rest are still `waiting`.
+spec fn Ranking.is_partly_set(
+  self,
+  before: Ranking<P>,
+  given: [P],
+  waiting: [P],
+  end: Int,
+  groups: Int,
+) -> Bool {
+  @size() == before.size() == given.size == waiting.size
+    and @next_arrival == before.next_arrival
+    and every at in 0..@size() {
+      was_leader = at / group_size < before.leaders.size and before.front_of(at) == at
+      is_set = if was_leader { at / group_size < groups } else { at < end }
+      @rank_at(at).arrival == before.rank_at(at).arrival
+        and identical(if is_set { @rank_at(at).priority } else { waiting[at] }, given[at])
+    }
+}
