@@ -5,6 +5,8 @@ pub module
 
 import ./ranking { Ranking, arrivals_ran_out, max_entries }
 
+part proofs/keyedqueue
+
 // An entry that has left the queue.
 pub data Entry<K, P, V> { key: K, priority: P, payload: V }
 
@@ -265,22 +267,38 @@ pub fn KeyedQueue.cancel_where(
   matches: fn(EntryView<K, P, V>) -> Bool,
 ) -> List<Entry<K, P, V>> {
   from self
+  spec before = old self
 
-  leaves = @ask_about_each(matches)
-
-  // A removal moves the last entry into the gap, so going backwards only moves those that stay.
-  var leavers = List<Leaver<K, P, V>>()
-  for at in reverse 0..leaves.size {
-    if not leaves[at] { continue }
-    arrival = @ranking.arrival_at(u32(at))
-    leavers.push(Leaver { arrival, entry: @remove_at(u32(at)) })
+  claim every key: K {
+    is_matched = before.get(key) is some(view) and matches(view)
+    identical(@stored(key), if is_matched { none } else { before.stored(key) })
   }
 
+  claim @size() == before.size() - result.size
+  claim every entry in result {
+    before.holds(entry.key, entry.priority, entry.payload) and not @has(entry.key)
+  }
+
+  claim every key: K {
+    if before.has(key) and not @has(key) {
+      any entry in result { entry.key == key }
+    }
+  }
+
+  claim every later in 0..result.size {
+    every earlier in 0..later { before.leaves_before(result[earlier].key, result[later].key) }
+  }
+
+  leaves = @ask_about_each(matches)
+  prove every key: K {
+    (before.get(key) is some(view) and matches(view)) == before.is_marked(key, leaves, 0)
+  }
+
+  var leavers = @remove_marked(leaves)
+  proof leavers_can_be_ordered(before, leavers)
   leavers.sort_with(Leaver.comes_before)
-  var cancelled = List<Entry<K, P, V>>()
-  cancelled.reserve(leavers.size)
-  for leaver in take leavers { cancelled.push(take leaver.entry) }
-  cancelled
+  prove before.had_all(leavers)
+  entries_of(leavers)
 }
 
 // Gives each entry the priority that `new_priority` returns for it, in the time of a sort. Entries
@@ -322,6 +340,41 @@ inline fn Leaver.comes_before(self, other: Leaver<K, P, V>) -> Bool {
     or (@entry.priority == other.entry.priority and @arrival < other.arrival)
 }
 
+// Takes out the entry at each position where `leaves` is true.
+fn KeyedQueue.remove_marked(edit self, leaves: [Bool]) -> List<Leaver<K, P, V>> {
+  from self
+  proved require leaves.size == @size()
+  spec before = old self
+
+  claim never panics
+  claim terminates
+  claim @has_lost_marked(before, leaves, 0, result)
+
+  // A removal moves the last entry into the gap, so going backwards only moves those that stay.
+  var leavers = List<Leaver<K, P, V>>()
+  for at in reverse 0..leaves.size {
+    invariant @has_lost_marked(before, leaves, at, leavers)
+    invariant at <= @size()
+      and every other in 0..at { @payloads.key_at(other) == before.payloads.key_at(other) }
+
+    if not leaves[at] { continue }
+    arrival = @ranking.arrival_at(u32(at))
+    leavers.push(Leaver { arrival, entry: @remove_at(u32(at)) })
+  }
+
+  leavers
+}
+
+fn entries_of<K, P: Ordered, V>(take leavers: List<Leaver<K, P, V>>) -> List<Entry<K, P, V>> {
+  claim never panics
+  claim identical(result, (old leavers).map(leaver => leaver.entry))
+
+  var entries = List<Entry<K, P, V>>()
+  entries.reserve(leavers.size)
+  for leaver in take leavers { entries.push(take leaver.entry) }
+  entries
+}
+
 // Returns the user's answer for each position. Nothing changes until all of them are in, so a
 // function that panics leaves the queue whole.
 inline fn KeyedQueue.ask_about_each<K, P, V, Answer: Owned>(
@@ -336,6 +389,7 @@ fn KeyedQueue.position(self, key: K) -> u32? { u32(try @payloads.position(key)) 
 inline fn KeyedQueue.remove_at(edit self, at: u32) -> Entry<K, P, V> {
   proved require at < @payloads.size
   claim result.key == (old @payloads).key_at(at) and @has_lost_only(result, old self)
+  claim every other in 0..at { @payloads.key_at(other) == (old @payloads).key_at(other) }
 
   // In this order, the key comes from memory while the heap works, and the next row while the Map
   // does.

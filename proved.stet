@@ -124,6 +124,16 @@ pub fn give_priorities<K: Key + Copy + Owned, P: Ordered + Copy + Owned, V: Copy
   queue.reprioritise_all(entry => copy (priorities.get(entry.key) else entry.priority)) catch _ {}
 }
 
+pub fn cancel_keys<K: Key + Copy + Owned, P: Ordered + Copy + Owned, V: Copy + Owned>(
+  edit queue: KeyedQueue<K, P, V>,
+  keys: Set<K>,
+) {
+  claim never panics
+  claim terminates
+
+  _ = queue.cancel_where(entry => keys.has(entry.key))
+}
+
 // A generic function is only proved for the types that it's called with. These calls have all of
 // the queue, and the rules above, proved for each kind of priority.
 
@@ -150,4 +160,5 @@ fn use_every_call<K: Key + Copy + Owned, P: Ordered + Copy + Owned, V: Copy + Ow
   _ = (queue.size(), queue.is_empty())
   _ = (queue.place_in_line(entry.key), queue.by_arrival(), queue.first_entries(1))
   give_priorities(edit queue, Map())
+  cancel_keys(edit queue, Set())
 }
