@@ -472,9 +472,7 @@ pub spec fn KeyedQueue.leaves_before(self, key: K, other: K) -> Bool {
 }
 
 pub spec fn KeyedQueue.count_ahead(self, key: K) -> Int {
-  range_list(0, @payloads.size).count(at => {
-    0 <= at < @payloads.size and @leaves_before(@payloads.key_at(at), key)
-  })
+  @payloads.keys().count(other => @leaves_before(other, key))
 }
 
 pub spec fn KeyedQueue.arrived_before(self, key: K, other: K) -> Bool {

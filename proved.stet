@@ -1,15 +1,19 @@
 // Rules about several calls, in a user's terms. None of them mentions the arrival numbers or the
 // ranks that the queue's own claims are written in. The package's users can't import this file.
-import ./keyedqueue { Entry, KeyedQueue }
+import ./keyedqueue { Entry, EntryView, KeyedQueue, pop_moves_the_line_up }
+import ./ranking { arrivals_ran_out }
 
-pub type Call<K, P, V> =
+pub type Call<K: Key, P, V> =
   | add(K, P, V)
   | reprioritise(K, P)
   | add_or_update(K, P, V)
   | pop
   | cancel(K)
+  | cancel_keys(Set<K>)
+  | give_priorities(Map<K, P>)
 
-// Makes a call, whether or not it's refused, and returns the entry that it takes out.
+// Makes a call, whether or not it's refused, and returns the entry that `pop` or `cancel` takes
+// out.
 inline fn make_call<K: Key + Copy + Owned, P: Ordered + Copy + Owned, V: Copy + Owned>(
   edit queue: KeyedQueue<K, P, V>,
   call: Call<K, P, V>,
@@ -20,6 +24,8 @@ inline fn make_call<K: Key + Copy + Owned, P: Ordered + Copy + Owned, V: Copy + 
     :add_or_update(key, priority, payload) => queue.add_or_update(key, priority, payload) catch _ {}
     :pop => return queue.pop()
     :cancel(key) => return queue.cancel(key)
+    :cancel_keys(keys) => cancel_keys(edit queue, keys)
+    :give_priorities(priorities) => give_priorities(edit queue, priorities)
   }
 
   none
@@ -42,6 +48,7 @@ pub fn newcomer_waits_its_turn<K: Key + Copy + Owned, P: Ordered + Copy + Owned,
       and queue.stored(newcomer.key) is some(later)
       and earlier.arrival < later.arrival
 
+    if call is :cancel_keys(keys) and (keys.has(waiting) or keys.has(newcomer.key)) { return true }
     if make_call(edit queue, call) is some(gone) {
       if gone.key == waiting or gone.key == newcomer.key { return true }
     }
@@ -111,6 +118,141 @@ pub fn peek_shows_what_pop_takes<K: Key + Copy + Owned, P: Ordered + Copy + Owne
   queue.pop()?.key == shown
 }
 
+// The entries that are listed are the ones that are taken next, in that order.
+pub fn board_shows_what_pops_take<K: Key + Copy + Owned, P: Ordered + Copy + Owned, V: Copy + Owned>(
+  edit queue: KeyedQueue<K, P, V>,
+  count: Int,
+) -> Bool {
+  claim result
+
+  before = copy queue
+  board = before.first_entries(count)
+  for place, shown in board {
+    invariant has_lost_first(queue, before, board, place)
+
+    prove queue.stored(shown.key) is not none
+    taken = queue.pop() else return false
+    prove not before.leaves_before(taken.key, shown.key)
+    if taken.key != shown.key { return false }
+  }
+
+  board.size >= count or queue.is_empty()
+}
+
+// Whether `queue` is `before` without the first `count` of those on the board.
+spec fn has_lost_first<K: Key + Copy, P: Ordered + Owned, V>(
+  queue: KeyedQueue<K, P, V>,
+  before: KeyedQueue<K, P, V>,
+  board: [EntryView<K, P, V>],
+  count: Int,
+) -> Bool {
+  count <= board.size and queue.size() == before.size() - count and every key: K {
+    is_gone = any place in 0..count { board[place].key == key }
+    identical(queue.stored(key), if is_gone { none } else { before.stored(key) })
+  }
+}
+
+// Someone who's told their place is taken after exactly that many others.
+pub fn place_counts_the_pops_before<K: Key + Copy + Owned, P: Ordered + Copy + Owned, V: Copy + Owned>(
+  edit queue: KeyedQueue<K, P, V>,
+  key: K,
+) -> Bool {
+  claim result
+
+  place = queue.place_in_line(key) else return not queue.has(key)
+  for taken in 0..place {
+    invariant queue.has(key) and queue.count_ahead(key) == place - taken
+
+    spec before = queue
+    first = queue.pop() else return false
+    proof pop_moves_the_line_up(before, queue, first, key)
+  }
+
+  spec before = queue
+  next = queue.pop() else return false
+  proof pop_moves_the_line_up(before, queue, next, key)
+  next.key == key
+}
+
+// A restart costs nobody their turn. Whatever calls come after it, each takes the same key from the
+// restored queue as from the original, and leaves the two alike.
+pub fn restart_changes_no_turn<K: Key + Copy + Owned, P: Ordered + Copy + Owned, V: Copy + Owned>(
+  edit queue: KeyedQueue<K, P, V>,
+  calls: [Call<K, P, V>],
+) -> Bool {
+  claim result
+
+  var restored = restore(queue)
+  for call in calls {
+    invariant are_alike(queue, restored)
+
+    if not make_call_in_both(edit queue, edit restored, call) { return false }
+  }
+
+  true
+}
+
+fn restore<K: Key + Copy + Owned, P: Ordered + Copy + Owned, V: Copy + Owned>(
+  queue: KeyedQueue<K, P, V>,
+) -> KeyedQueue<K, P, V> {
+  claim never panics except [arrivals_ran_out]
+  claim are_alike(queue, result)
+
+  saved = queue.by_arrival()
+  var restored = KeyedQueue<K, P, V>.new()
+  for done, entry in saved {
+    invariant every key: K {
+      restored.has(key) == any place in 0..done { saved[place].key == key }
+    }
+
+    invariant is_part_of(restored, queue)
+
+    prove not restored.has(entry.key) and entry.priority == entry.priority
+    prove every key: K {
+      if restored.has(key) { queue.arrived_before(key, entry.key) }
+    }
+
+    restored.add(entry.key, entry.priority, entry.payload) catch _ {
+      panic("a saved entry is never refused")
+    }
+  }
+
+  restored
+}
+
+fn make_call_in_both<K: Key + Copy + Owned, P: Ordered + Copy + Owned, V: Copy + Owned>(
+  edit a: KeyedQueue<K, P, V>,
+  edit b: KeyedQueue<K, P, V>,
+  call: Call<K, P, V>,
+) -> Bool {
+  proved require are_alike(a, b)
+  claim result and are_alike(a, b)
+
+  make_call(edit a, call)?.key == make_call(edit b, call)?.key
+}
+
+// Whether two queues have the same keys, priorities and payloads, which arrived in the same order.
+spec fn are_alike<K: Key + Copy, P: Ordered + Owned, V>(
+  a: KeyedQueue<K, P, V>,
+  b: KeyedQueue<K, P, V>,
+) -> Bool {
+  is_part_of(b, a) and every key: K { (a.stored(key) is none) == (b.stored(key) is none) }
+}
+
+spec fn is_part_of<K: Key + Copy, P: Ordered + Owned, V>(
+  some_of: KeyedQueue<K, P, V>,
+  whole: KeyedQueue<K, P, V>,
+) -> Bool {
+  (every key: K {
+    if some_of.stored(key) is some(entry) { whole.holds(key, entry.priority, entry.payload) }
+  })
+    and every key: K {
+      every other: K {
+        if some_of.arrived_before(key, other) { whole.arrived_before(key, other) }
+      }
+    }
+}
+
 // A call that takes a function is only proved for the functions that it's given. These look up
 // their answers, so they stand for any function that goes by the entry that it's shown.
 
@@ -158,7 +300,7 @@ fn use_every_call<K: Key + Copy + Owned, P: Ordered + Copy + Owned, V: Copy + Ow
   _ = peek_shows_what_pop_takes(edit queue)
   _ = take_all(edit queue)
   _ = (queue.size(), queue.is_empty())
-  _ = (queue.place_in_line(entry.key), queue.by_arrival(), queue.first_entries(1))
-  give_priorities(edit queue, Map())
-  cancel_keys(edit queue, Set())
+  _ = board_shows_what_pops_take(edit queue, 1)
+  _ = place_counts_the_pops_before(edit queue, entry.key)
+  _ = restart_changes_no_turn(edit queue, [])
 }

@@ -1,4 +1,4 @@
-// Describes a queue that's partway through cancelling many entries.
+// Describes a queue that's partway through cancelling many entries, and shows how places change.
 
 part of keyedqueue
 
@@ -45,4 +45,36 @@ proof fn leavers_can_be_ordered<K: Key + Copy, P: Ordered + Owned, V>(
   claim is_strict_weak_order(leavers, Leaver.comes_before)
 
   prove every leaver in leavers { leaver.entry.priority == leaver.entry.priority }
+}
+
+// The keys that would leave before `key`, in no particular order.
+spec fn KeyedQueue.keys_ahead(self, key: K) -> [K] {
+  claim result.size == @count_ahead(key) and result.all_distinct(other => other)
+  claim every other: K { result.has(other) == @leaves_before(other, key) }
+
+  keys = @payloads.keys()
+  prove keys.all_distinct(other => other)
+  prove every other: K { keys.has(other) == (@stored(other) is not none) }
+  keys.filter(other => @leaves_before(other, key))
+}
+
+// The entry that's taken had nobody ahead of it, and everyone else then has one fewer.
+internal proof fn pop_moves_the_line_up<K: Key + Copy, P: Ordered + Owned, V>(
+  before: KeyedQueue<K, P, V>,
+  after: KeyedQueue<K, P, V>,
+  taken: Entry<K, P, V>,
+  key: K,
+) {
+  require before.is_next(taken.key), after.has_lost_only(taken, before), before.has(key)
+  claim after.count_ahead(key) >= 0
+  claim before.count_ahead(key) == if key == taken.key { 0 } else { after.count_ahead(key) + 1 }
+
+  ahead = before.keys_ahead(key)
+  if key == taken.key {
+    prove every other in ahead { before.leaves_before(other, key) }
+  } else {
+    still_ahead = after.keys_ahead(key) + [taken.key]
+    pigeonhole(ahead, other => other, still_ahead)
+    pigeonhole(still_ahead, other => other, ahead)
+  }
 }
