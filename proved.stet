@@ -130,9 +130,7 @@ pub fn board_shows_what_pops_take<K: Key + Copy + Owned, P: Ordered + Copy + Own
   for place, shown in board {
     invariant has_lost_first(queue, before, board, place)
 
-    prove queue.stored(shown.key) is not none
     taken = queue.pop() else return false
-    prove not before.leaves_before(taken.key, shown.key)
     if taken.key != shown.key { return false }
   }
 
@@ -184,6 +182,7 @@ pub fn restart_changes_no_turn<K: Key + Copy + Owned, P: Ordered + Copy + Owned,
 
   var restored = restore(queue)
   for call in calls {
+    // This is why the next call gets the same answer from both.
     invariant are_alike(queue, restored)
 
     if not make_call_in_both(edit queue, edit restored, call) { return false }

@@ -7,8 +7,7 @@ pub inline fn Rank.comes_before(self, other: Rank<P>) -> Bool {
   @priority < other.priority or (@priority == other.priority and @arrival < other.arrival)
 }
 
-// A rank that's borrowed from a list, and its position there. A priority may have no way to be
-// copied.
+// A rank and its position in a list. The priority is borrowed, since it may be costly to copy.
 pub data RankView<P: Ordered + Owned> { priority: read P, arrival: Int, at: u32 }
 
 pub inline fn RankView.comes_before(self, other: RankView<P>) -> Bool {

@@ -122,11 +122,7 @@ internal fn Ranking.count_ahead(self, at: u32) -> Size {
 
   own = @view_at(at)
   var ahead = 0
-  for other in 0..@end() {
-    invariant ahead == range_list(0, other).count(counted => @is_ahead(counted, at))
-
-    ahead += Int(@view_at(other).comes_before(own))
-  }
+  for other in 0..@end() { ahead += Int(@view_at(other).comes_before(own)) }
 
   ahead
 }
@@ -169,7 +165,6 @@ fn Ranking.first_candidates(self) -> Heap<RankView<P>> {
 
   var views = List<RankView<P>>()
   for group in 0..@leaders.size {
-    invariant views.size == group and every view in views { @has_view(view) }
     invariant every at in 0..@size() {
       times_in(views, at) == Int(at / group_size < group and @front_of(at) == at)
     }
@@ -186,7 +181,6 @@ fn Ranking.first_candidates(self) -> Heap<RankView<P>> {
     views.push(@view_at(ungrouped))
   }
 
-  proof views_can_be_ordered(self, views)
   Heap.of(views, RankView.comes_before)
 }
 
@@ -205,16 +199,13 @@ fn Ranking.add_followers(self, edit candidates: Heap<RankView<P>>, leader: u32) 
 
   start = leader / group_size * group_size
   for member in start..start + group_size {
-    invariant @is_heap_of_views(candidates.items())
     invariant every at in 0..@size() {
       times_in(candidates.items(), at)
         == times_in((old candidates).items(), at) + Int(at != leader and start <= at < member)
     }
 
     if member == leader { continue }
-    view = @view_at(member)
-    proof views_can_be_ordered(self, candidates.items() + [view])
-    candidates.push(view, RankView.comes_before)
+    candidates.push(@view_at(member), RankView.comes_before)
   }
 }
 

@@ -43,8 +43,6 @@ proof fn leavers_can_be_ordered<K: Key + Copy, P: Ordered + Owned, V>(
 ) {
   require queue.had_all(leavers)
   claim is_strict_weak_order(leavers, Leaver.comes_before)
-
-  prove every leaver in leavers { leaver.entry.priority == leaver.entry.priority }
 }
 
 // The keys that would leave before `key`, in no particular order.
@@ -70,9 +68,7 @@ internal proof fn pop_moves_the_line_up<K: Key + Copy, P: Ordered + Owned, V>(
   claim before.count_ahead(key) == if key == taken.key { 0 } else { after.count_ahead(key) + 1 }
 
   ahead = before.keys_ahead(key)
-  if key == taken.key {
-    prove every other in ahead { before.leaves_before(other, key) }
-  } else {
+  if key != taken.key {
     still_ahead = after.keys_ahead(key) + [taken.key]
     pigeonhole(ahead, other => other, still_ahead)
     pigeonhole(still_ahead, other => other, ahead)

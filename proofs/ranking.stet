@@ -157,13 +157,6 @@ spec fn Ranking.are_candidates(self, views: [RankView<P>], listed: [u32]) -> Boo
   }
 }
 
-proof fn views_can_be_ordered<P: Ordered + Owned>(ranking: Ranking<P>, views: [RankView<P>]) {
-  require every view in views { ranking.has_view(view) }
-  claim is_strict_weak_order(views, RankView.comes_before)
-
-  prove every view in views { view.priority == view.priority }
-}
-
 proof fn leaders_are_ahead<P: Ordered + Owned>(ranking: Ranking<P>) {
   claim every at in 0..ranking.size() {
     front = ranking.front_of(at)
@@ -171,6 +164,7 @@ proof fn leaders_are_ahead<P: Ordered + Owned>(ranking: Ranking<P>) {
   }
 }
 
+// No entry is listed twice, since none is ahead of itself.
 proof fn is_no_longer_than_line<P: Ordered + Owned>(ranking: Ranking<P>, listed: [u32]) {
   require ranking.starts_line(listed)
   claim listed.size <= ranking.size()
@@ -178,6 +172,7 @@ proof fn is_no_longer_than_line<P: Ordered + Owned>(ranking: Ranking<P>, listed:
   pigeonhole_in_range(listed, at => Int(at), 0, ranking.size())
 }
 
+// The candidates only run out once every entry is listed.
 proof fn candidates_cover_the_rest<P: Ordered + Owned>(
   ranking: Ranking<P>,
   views: [RankView<P>],
@@ -187,14 +182,12 @@ proof fn candidates_cover_the_rest<P: Ordered + Owned>(
   claim views.size > 0 or listed.size >= ranking.size()
   claim is_strict_weak_order(views, RankView.comes_before)
 
-  views_can_be_ordered(ranking, views)
-  leaders_are_ahead(ranking)
   if views.size == 0 {
-    prove every at in 0..ranking.size() { is_listed(listed, at) }
     pigeonhole(range_list(0, ranking.size()), at => at, listed.map(at => Int(at)))
   }
 }
 
+// An entry that isn't listed is a candidate, or is behind a leader that is.
 proof fn earliest_candidate_is_next<P: Ordered + Owned>(
   ranking: Ranking<P>,
   views: [RankView<P>],
@@ -210,18 +203,8 @@ proof fn earliest_candidate_is_next<P: Ordered + Owned>(
   }
 
   leaders_are_ahead(ranking)
-  prove ranking.has_view(next) and times_in(views, next.at) > 0
-  prove not is_listed(listed, next.at)
   prove every at in 0..ranking.size() {
     if times_in(views, at) > 0 { not ranking.is_ahead(at, next.at) }
-  }
-
-  prove every at in 0..ranking.size() {
-    if ranking.is_ahead(at, next.at) { is_listed(listed, at) }
-  }
-
-  prove every at in 0..ranking.size() {
-    if is_listed(listed, at) { ranking.is_ahead(at, next.at) }
   }
 }
 
