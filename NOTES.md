@@ -1,7 +1,9 @@
 # Notes
 
 ## Open questions
-None.
+- Does "no more than a sort of the queue" mean n log n, or a time on the clock? It's taken as n log n.
+  `by_arrival` and `reprioritise_all` also beat a sort on the clock. `cancel_where` only does when few
+  match: cancelling every entry took three to eight times as long, much of it in removing the keys.
 
 ## Rules that must always hold
 1. Entries leave exactly as they would from a list sorted by priority and then by arrival.

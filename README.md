@@ -17,15 +17,21 @@ fn main() {
   waiting.add("Cho", 3, "rash")
 
   waiting.reprioritise("Ada", 2)  // She ties with Ben, and she arrived first.
-  _ = waiting.cancel("Cho")
+
+  // Prints "Next: Ada", "Next: Ben", and then "Cho has 2 ahead".
+  for entry in waiting.first_entries(2) { Console.print("Next: {entry.key}") }
+  if waiting.place_in_line("Cho") is some(ahead) { Console.print("Cho has {ahead} ahead") }
+
+  _ = waiting.cancel_where(entry => entry.payload == "rash")
+  waiting.reprioritise_all(entry => max(entry.priority - 1, 1))
 
   // Prints "Ada: headache", and then "Ben: broken wrist".
   while waiting.pop() is some(entry) { Console.print("{entry.key}: {entry.payload}") }
 }
 ```
 
-demo/main.stet has a fuller triage desk, and a route planner. To build and run it:
-`stet build demo/main.stet -o tmp/demo && tmp/demo`.
+demo/main.stet has a fuller triage desk, which is saved and restored, and a route planner. To build
+and run it: `stet build demo/main.stet -o tmp/demo && tmp/demo`.
 
 ## Calls
 
@@ -39,18 +45,28 @@ demo/main.stet has a fuller triage desk, and a route planner. To build and run i
 | `cancel(key)` | Takes a key's entry out and returns it, or returns none if it isn't there. Adding it again is a new arrival. | Amortised logarithmic |
 | `get(key)`, `has(key)` | Shows a key's entry, or says whether there is one. | A hash lookup |
 | `size()`, `is_empty()` | Says how many entries there are, or whether there are none. | Constant |
+| `first_entries(count)` | Lists the first `count` entries in the order that they would leave, or all of them if there are fewer. Zero or less lists none. | At most one pass, and logarithmic for each entry listed |
+| `place_in_line(key)` | Says how many entries would leave before a key's, so the first has 0. Returns none if the key isn't there. | One pass |
+| `by_arrival()` | Lists every entry, earliest arrival first, with its present priority and payload. | n log n, as a sort |
+| `cancel_where(matches)` | Takes out every entry that `matches`, and returns them in the order that they would have left. Adding one again is a new arrival. | n log n, as a sort |
+| `reprioritise_all(new_priority)` | Gives each entry the priority that the function returns for it. Entries keep their arrivals, so new ties go by arrival. If any is NaN, it fails with `:unordered_priority` and no entry changes. | n log n, as a sort |
 
-An entry has a `key`, a `priority` and a `payload`. `peek` and `get` lend them, with no copy.
+An entry has a `key`, a `priority` and a `payload`. `peek`, `get`, `first_entries` and `by_arrival`
+lend them, with no copy, and so do the two calls that show entries to a function of yours.
 
 - **A key** is anything that can be the key of a Map, and **a payload** is any value that doesn't say
-  `must finish`. Either can be a borrow, such as a Str. To use a Str from `peek` or `get` while you
-  change the queue, first copy it to a Text.
+  `must finish`. Either can be a borrow, such as a Str. To use a Str from an entry that's lent while
+  you change the queue, first copy it to a Text.
 - **A priority** is any owned value that has `<`: a number, a Text, a time, a tuple, or a record that
   says `is Ordered`. For the highest number first, negate it. For a variant, pass `Int(case)`. A
   priority that is or contains NaN is refused with `:unordered_priority`.
 - **A refused call changes nothing** in the queue. It drops the payload that it was given, which runs
   its cleanup if it has one, as a file does. So if yours can't be copied, check for the key and for NaN
   before you `add`. `add_or_update` also drops the payload that it replaces.
+- **To save a queue,** write out `by_arrival()`. Adding those entries to an empty queue, in that order,
+  restores it. Don't save it in the order of leaving, which loses the arrivals.
+- **Your function** is asked exactly once about each entry, before anything changes, and can't fail. The
+  order isn't promised, and can differ in a restored queue, so don't let an answer depend on it.
 - **An occasional call is slow.** The first `pop` after a million `add`s may visit every group.
 - **Memory** is reused as entries leave, and is freed when the queue is dropped. Like a Map, a queue
   holds up to 2^32 - 1 entries.
@@ -70,6 +86,18 @@ each range runs from a quiet machine to a busy one.
 | `scheduler`: a million jobs, through five million steps | 2.4 to 4.2 s | 69 MB |
 | `triage`: 100,000 waiting, through four days of two million arrivals | 4.0 to 6.3 s | 21 MB |
 
+With 100,000 waiting, and text keys and payloads, bench/line.stet measured these on a busy machine:
+
+| Call | Time |
+|-|-|
+| For comparison, copying the queue | 4 to 8 ms |
+| For comparison, listing it and sorting the list | 5 to 17 ms |
+| `first_entries(10)` | 0.02 to 0.04 ms |
+| `first_entries(100_000)` | 11 to 32 ms |
+| `place_in_line` | 0.5 ms |
+| `by_arrival`, `reprioritise_all` | 2 to 4 ms |
+| `cancel_where` | 2 ms, and 0.3 to 0.5 µs for each entry that it takes out |
+
 **A number makes the fastest priority.** A `pop` compares all the priorities in one group, which for
 Ints takes a few vector instructions. With a thousand entries, Text priorities took four or five
 times as long as F64s (bench/unusual.stet).
@@ -84,7 +112,20 @@ times as long as F64s (bench/unusual.stet).
 - Nobody is forgotten. Taking entries until there are none gives each key once, with its own priority
   and payload, and never a lower priority after a higher one.
 
-**What each call changes.**
+**The whole line.**
+- `first_entries` lists the entries that `pop` would take next, in that order, with their priorities
+  and payloads. It lists as many as were asked for, or all that there are.
+- `place_in_line` is the number of `pop`s that come before a key's, and is none exactly when the key
+  isn't there.
+- `by_arrival` lists every entry once, earliest first. Adding them to an empty queue is never refused,
+  and gives it the same entries in the same order of arrival. Whatever changes are then made to both
+  queues, that stays so, and each `pop` or `cancel` takes the same key from both.
+- `cancel_where` takes out exactly the entries that match, and leaves the others as they were. It
+  returns each one once, with its priority and payload, in the order that they would have left.
+- `reprioritise_all` is refused exactly when a new priority is NaN, and then changes nothing.
+  Otherwise each entry gets its new priority, and keeps its payload and arrival.
+
+**What each call on one entry changes.**
 - `add` is refused exactly when the key is there already or the priority is NaN. `reprioritise` is
   refused exactly when the key is missing or the priority is NaN, and `add_or_update` only for NaN.
   A refusal gives the right reason, which is NaN if both apply, and changes nothing.
@@ -94,12 +135,13 @@ times as long as F64s (bench/unusual.stet).
 - `get`, `has` and `cancel` find a key exactly when it's there.
 - An entry that's returned was in the queue, with that priority and payload. After `pop` or `cancel`
   returns it, its key is gone.
-- No call adds, removes or changes the entry of any other key.
+- None of these calls adds, removes or changes the entry of any other key.
 
 **Every call ends, and none panics,** except that adding an entry panics once a queue has counted
-2^63 - 1 arrivals. `stet add` still tells you of panics, guards and loops in the package, since it
-counts them without reading the claims. Those guards are still checked at run time. A program that says
-`must not panic` can't use the queue, but one that says `must only panic explicitly` can.
+2^63 - 1 arrivals, and that a function which you pass in may panic or not end. `stet add` still tells
+you of panics, guards and loops in the package, since it counts them without reading the claims. Those
+guards are still checked at run time. A program that says `must not panic` can't use the queue, but
+one that says `must only panic explicitly` can.
 
 The claims are in keyedqueue.stet, and those about several calls are in proved.stet.
 
@@ -109,7 +151,9 @@ The claims are in keyedqueue.stet, and those about several calls are in proved.s
   F64, Text, a pair of Ints, and a record of a Text and an F64. The keys are Ints or Texts, and the
   payloads Ints or lists of Texts. Other types run the same code. If a function of yours calls the
   queue and has a claim, Stet proves for your types what that claim relies on, and not all of the above.
-- They take std's claims about Map and List as given.
+- **They're for particular functions.** `cancel_where` is proved with a function that looks the key up
+  in any Set, and `reprioritise_all` with one that looks it up in any Map. Those can give any answers.
+- They take std's claims about Map, List, Heap and sorting as given.
 - They say nothing about time or memory. Running out of memory stops the program, and so does adding
   to a queue that has 2^32 - 1 entries.
 
@@ -119,10 +163,14 @@ The claims are in keyedqueue.stet, and those about several calls are in proved.s
   16,384 Int entries and five patterns of priorities. `peek`, `add`, the lookups and `size` have a
   constant limit, and the calls that take, cancel or reprioritise have a logarithmic one. A queue that
   goes up and down by four entries or fewer doesn't keep regrouping, and one that does keep regrouping
-  has a logarithmic limit too. pairing_heap.tests limits the nodes that the heap visits, and
-  test/million.stet runs a million entries through the built code.
+  has a logarithmic limit too. The calls on the whole line have the limits in the table, and `peek`,
+  `add` and `pop` are counted after them too. pairing_heap.tests limits the nodes that the heap visits.
+  test/million.stet and test/million_line.stet run a million entries through the built code, and
+  test/board.stet checks that a board of ten is at least ten times quicker than a copy.
 - **Memory.** tests/memory.tests checks that a queue which is filled again allocates nothing more, and
-  that `peek` and `get` copy nothing.
+  that the calls which lend entries copy nothing. tests/line.tests checks that `cancel_where` runs no
+  payload's cleanup.
+- **That your function is asked exactly once about each entry,** in tests/model.tests.
 - **Other types.** tests/model.tests compares runs of calls with a plain sorted list, on queues that
   are large enough to use the heap. It adds tuple and record keys, tuples that hold floats, borrowed
   keys and payloads, and payloads that can't be copied.

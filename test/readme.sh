@@ -14,7 +14,7 @@ awk '/^```stet$/ { inside = 1; next } /^```$/ { inside = 0 } inside' "$package/R
 stet release >release.log 2>&1 || { cat release.log; exit 1; }
 
 out/main >printed
-printf 'Ada: headache\nBen: broken wrist\n' | diff - printed
+printf 'Next: Ada\nNext: Ben\nCho has 2 ahead\nAda: headache\nBen: broken wrist\n' | diff - printed
 
 # The example has no claims, so any that were proved are the queue's (see the top of pairing_heap.stet).
 if grep '^Proved' release.log; then
