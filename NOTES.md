@@ -1,15 +1,16 @@
 # Notes
 
 ## Open questions
-- Does "no more than a sort of the queue" mean n log n, or a time on the clock? It's taken as n log n.
-  `by_arrival` and `reprioritise_all` also beat a sort on the clock. `cancel_where` only does when few
-  match: cancelling every entry took three to eight times as long, much of it in removing the keys.
+- What should changing a key do if another waiting entry has the new key, as when a patient turns out
+  to be in the line twice? The ticket doesn't say. It's refused with `:duplicate_key`, and both entries
+  stay as they were, since replacing or merging would lose one (rules 2 and 3).
 
 ## Rules that must always hold
 1. Entries leave exactly as they would from a list sorted by priority and then by arrival.
 2. No entry is lost. It stays, with its own priority and payload, until it's taken or cancelled, and
    then it never comes back.
-3. A key is in the queue at most once. Adding it again is refused, and a refusal changes nothing.
+3. A key is in the queue at most once. Adding it again is refused, and so is giving it to another
+   entry. A refusal changes nothing.
 4. Reprioritising keeps an entry's arrival. Cancelling it and adding it again is a new arrival.
 5. Peeking takes constant time and adding is cheap. Taking, cancelling and reprioritising take
    amortised logarithmic time, whatever the order of the calls, including those on the whole line.
@@ -19,10 +20,16 @@
    and changes nothing. The user's function is asked exactly once about each entry.
 9. Listing entries or finding a place changes nothing, copies no payload and uses up no arrival.
 10. A place in line costs at most one pass, and the first n one pass plus logarithmic work for each
-    entry listed. Listing by arrival and changing many entries cost no more than a sort.
+    entry listed. Listing by arrival and changing many entries cost no more than a sort, which
+    means n log n and not a time on the clock.
+11. An entry whose key is changed keeps its turn, also in later ties and in a queue that's saved and
+    restored. It keeps its priority, payload and arrival, and its old key is free for a new arrival.
+12. Changing a key takes amortised logarithmic time or better, copies no payload and runs no payload's
+    cleanup.
 
 ## Other rules
 - If a call has both a NaN priority and a duplicate or unknown key, it's refused for the priority.
+- Changing a key that isn't there is refused for an unknown key, even if the new key is taken.
 - The priorities 0.0 and -0.0 tie, and infinities are allowed.
 - Reprioritising all asks about every entry even if an earlier answer was NaN.
 - The order in which the user's function is asked isn't promised, and can differ in a restored queue.
