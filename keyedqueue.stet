@@ -230,6 +230,22 @@ pub inline fn KeyedQueue.add_or_update(edit self, key: K, take priority: P, take
   }
 }
 
+// Gives a key's entry a new key, in amortised constant time. The entry keeps its priority, payload
+// and arrival. It's refused with `:unknown_key` if `key` isn't in the queue, or else with
+// `:duplicate_key` if another entry has `new_key`.
+pub fn KeyedQueue.change_key(edit self, key: K, new_key: K) fails Refusal {
+  from new_key
+
+  at = @position(key) else fail :unknown_key
+  if new_key == key { return }
+  if @has(new_key) { fail :duplicate_key }
+
+  // A Map can't change a key in place. The first swap exchanges this entry with the last, and the
+  // second exchanges them back, so both still match their positions in the ranking.
+  swap_with_last(edit @payloads, at, new_key)
+  swap_with_last(edit @payloads, at, copy @payloads.key_at(at))
+}
+
 // Takes the first entry out of the queue, in amortised logarithmic time.
 pub inline fn KeyedQueue.pop(edit self) -> Entry<K, P, V>? {
   claim never panics
@@ -405,6 +421,13 @@ fn KeyedQueue.view_at(self, at: u32) -> EntryView<K, P, V> {
     priority: @ranking.priority_at(at),
     payload: @payloads.value_at(at),
   }
+}
+
+// Moves the value at `at` to the end of the map, under `new_key`. The last entry takes its place.
+inline fn swap_with_last<K: Key + Copy, V>(edit map: Map<K, V>, at: u32, take new_key: K) {
+  key = copy map.key_at(at)
+  value = map.swap_remove(key) else panic("a key that was just read is in the map")
+  _ = map.put(new_key, value)
 }
 
 // A Map's table doubles at each power of two, and slows down as it gets close to one. This has a
