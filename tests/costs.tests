@@ -130,6 +130,16 @@ test "reprioritising or updating takes logarithmic work for each call" {
   })
 }
 
+// Every key changes four times, each time to one that the Map has never held.
+test "changing a key takes the same work at any size" {
+  (size, target) = (1 << each(log_sizes), each(Target.all))
+  expect stays_within(210, Load.new(size, :scattered), 4 * size, (edit load, number) => {
+    added = if target is :first { 0 } else { number / size * size }
+    key = target.key(load.queue, size, number % size) + added
+    load.queue.change_key(key, key + size) catch _ { panic("{key} can be changed") }
+  })
+}
+
 // Given each number in turn, this adds `swing` entries to a queue of `size`, and then cancels them.
 fn Load.go_up_and_down(edit self, size: Int, swing: Int, number: Int) {
   step = number % (2 * swing)

@@ -32,6 +32,20 @@ test "a queue still reuses its memory after many entries are changed" {
   expect sim.bytes_allocated(() => fill_and_empty(edit queue, size, size)) == 0
 }
 
+// The sizes include those at which one more entry would make the Map grow.
+test "changing keys copies no priority or payload, and never grows the queue" {
+  size = each(1, 20, 256, 3071, 4096)
+  long_text = "long enough to be on the heap".repeat(4)
+  var queue = KeyedQueue<Int, Text, Text>.new()
+  for key in 0..size { queue.add(key, long_text, long_text) }
+
+  allocated = sim.bytes_allocated(() => {
+    for key in 0..20 * size { queue.change_key(key, key + size) }
+  })
+
+  expect allocated == 0
+}
+
 test "peek and get copy nothing" {
   long_text = "long enough to be on the heap".repeat(4)
   keys = List.filled_by(100, number => "{number} {long_text}")

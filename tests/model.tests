@@ -40,6 +40,15 @@ fn Model.add_or_update(edit self, item: Entry<K, P, Int>) -> Refusal? {
   none
 }
 
+fn Model.change_key(edit self, key: K, new_key: K) -> Refusal? {
+  from new_key
+
+  at = @position(key) else return :unknown_key
+  if @position(new_key) is some(other) and other != at { return :duplicate_key }
+  @items[at].key = new_key
+  none
+}
+
 fn Model.remove(edit self, key: K) -> Entry<K, P, Int>? { @items.remove(try @position(key)) }
 
 fn Model.pop(edit self) -> Entry<K, P, Int>? { @remove((try @sorted().first()).key) }
@@ -90,6 +99,7 @@ type Step<K, P> =
   | add(K, P)
   | reprioritise(K, P)
   | add_or_update(K, P)
+  | change_key(K, K)
   | pop
   | cancel(K)
   | get(K)
@@ -163,6 +173,10 @@ fn agrees_with_model<K: Key + Copy, P: Ordered + Copy + Owned, V: Numbered>(
         refusal = refusal_of(() => queue.add_or_update(key, priority, V.with_number(payload)))
         expect refusal == model.add_or_update(Entry { key, priority, payload })
       }
+      :change_key(key, new_key) => {
+        refusal = refusal_of(() => queue.change_key(key, new_key))
+        expect refusal == model.change_key(key, new_key)
+      }
       :pop => expect item_taken(queue.pop()) == model.pop()
       :cancel(key) => expect item_taken(queue.cancel(key)) == model.remove(key)
       :get(key) => {
@@ -228,6 +242,7 @@ fn Step.map<K, P, NewKey, NewPriority>(
     :add(key, priority) => :add(key_of(key), priority_of(priority))
     :reprioritise(key, priority) => :reprioritise(key_of(key), priority_of(priority))
     :add_or_update(key, priority) => :add_or_update(key_of(key), priority_of(priority))
+    :change_key(key, new_key) => :change_key(key_of(key), key_of(new_key))
     :pop => :pop
     :cancel(key) => :cancel(key_of(key))
     :get(key) => :get(key_of(key))
@@ -267,8 +282,8 @@ fn random_rule(edit rng: random.Rng) -> Rule {
   Rule { divisor, remainder: rng.below(2) }
 }
 
-// Returns the steps as they are, and then with calls on the whole line mixed in. Those can shrink
-// or reshape the queue, so the run without them reaches states that the other doesn't.
+// Returns the steps as they are, and then with changes of key and calls on the whole line mixed in.
+// Those can shrink or reshape the queue, so the first run reaches states that the other doesn't.
 fn both_runs(
   edit rng: random.Rng,
   steps: [Step<Int, Int>],
@@ -288,6 +303,7 @@ fn both_runs(
         choices = List.filled_by(1 + rng.below(8), _ => rng.below(priorities))
         mixed.push(:reprioritise_all(random_rule(edit rng), choices))
       }
+      22..=41 => mixed.push(:change_key(rng.below(keys), rng.below(keys)))
       else => {}
     }
   }
