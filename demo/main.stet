@@ -36,7 +36,7 @@ fn run_triage_desk() {
   waiting.add("Ada", Int(Urgency.routine), "headache")
   waiting.add("Ben", Int(Urgency.urgent), "broken wrist")
   waiting.add("Cho", Int(Urgency.routine), "rash")
-  waiting.add("Dev", Int(Urgency.critical), "chest pain")
+  waiting.add("Unknown 1", Int(Urgency.critical), "chest pain")
 
   waiting.add("Ben", Int(Urgency.critical), "tired of waiting") catch :duplicate_key {
     Console.print("Ben is already waiting")
@@ -44,6 +44,10 @@ fn run_triage_desk() {
 
   show_board(waiting)
   if waiting.place_in_line("Cho") is some(ahead) { Console.print("Cho has {ahead} ahead") }
+
+  // The patient who couldn't give a name is identified, and keeps their turn.
+  waiting.change_key("Unknown 1", "Dev")
+  Console.print("Unknown 1 is identified as Dev")
 
   // A real desk would keep this text in a file.
   saved = save(waiting)

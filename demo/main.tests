@@ -6,8 +6,9 @@ test "the demo sees the patients in order, and finds the shortest route" {
   expect code == 0
   expect stdout.out.utf8_lossy() == """
     Ben is already waiting
-    Next: Dev, Ben, Ada
+    Next: Unknown 1, Ben, Ada
     Cho has 3 ahead
+    Unknown 1 is identified as Dev
     The desk restarts
     Next: Dev, Ada, Ben
     Cho went home
