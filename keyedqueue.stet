@@ -235,6 +235,17 @@ pub inline fn KeyedQueue.add_or_update(edit self, key: K, take priority: P, take
 // `:duplicate_key` if another entry has `new_key`.
 pub fn KeyedQueue.change_key(edit self, key: K, new_key: K) fails Refusal {
   from new_key
+  claim never panics
+  claim terminates
+  claim fails == (not (old self).has(key) or (new_key != key and (old self).has(new_key)))
+  claim (fails :unknown_key) == not (old self).has(key)
+  claim if fails and (old self).has(key) { fails :duplicate_key }
+  claim if fails or new_key == key { identical(self, old self) } else { @stored(key) is none }
+  claim @size() == (old self).size()
+  claim if succeeds { identical(@stored(new_key), (old self).stored(key)) }
+  claim every other: K {
+    other == key or other == new_key or identical(@stored(other), (old self).stored(other))
+  }
 
   at = @position(key) else fail :unknown_key
   if new_key == key { return }

@@ -7,6 +7,7 @@ pub type Call<K: Key, P, V> =
   | add(K, P, V)
   | reprioritise(K, P)
   | add_or_update(K, P, V)
+  | change_key(K, K)
   | pop
   | cancel(K)
   | cancel_keys(Set<K>)
@@ -22,6 +23,7 @@ inline fn make_call<K: Key + Copy + Owned, P: Ordered + Copy + Owned, V: Copy + 
     :add(key, priority, payload) => queue.add(key, priority, payload) catch _ {}
     :reprioritise(key, priority) => queue.reprioritise(key, priority) catch _ {}
     :add_or_update(key, priority, payload) => queue.add_or_update(key, priority, payload) catch _ {}
+    :change_key(key, new_key) => queue.change_key(key, new_key) catch _ {}
     :pop => return queue.pop()
     :cancel(key) => return queue.cancel(key)
     :cancel_keys(keys) => cancel_keys(edit queue, keys)
@@ -31,8 +33,20 @@ inline fn make_call<K: Key + Copy + Owned, P: Ordered + Copy + Owned, V: Copy + 
   none
 }
 
+// The key that a waiting entry will have once `call` is made.
+fn key_after<K: Key + Copy + Owned, P: Ordered + Copy + Owned, V: Copy + Owned>(
+  queue: KeyedQueue<K, P, V>,
+  call: Call<K, P, V>,
+  key: K,
+) -> K {
+  match call {
+    :change_key(changed, new_key) if changed == key and not queue.has(new_key) => new_key
+    else => key
+  }
+}
+
 // Nobody jumps the queue. Whatever calls come after `newcomer` is added, while it and `waiting` are
-// both there, it's only ever next if its priority is lower.
+// both there, under whatever keys, it's only ever next if its priority is lower.
 pub fn newcomer_waits_its_turn<K: Key + Copy + Owned, P: Ordered + Copy + Owned, V: Copy + Owned>(
   edit queue: KeyedQueue<K, P, V>,
   waiting: K,
@@ -43,20 +57,43 @@ pub fn newcomer_waits_its_turn<K: Key + Copy + Owned, P: Ordered + Copy + Owned,
 
   if not queue.has(waiting) { return true }
   queue.add(newcomer.key, newcomer.priority, newcomer.payload) catch _ { return true }
+  var earlier_key = copy waiting, later_key = copy newcomer.key
   for call in calls {
-    invariant queue.stored(waiting) is some(earlier)
-      and queue.stored(newcomer.key) is some(later)
-      and earlier.arrival < later.arrival
+    invariant queue.arrived_before(earlier_key, later_key)
 
-    if call is :cancel_keys(keys) and (keys.has(waiting) or keys.has(newcomer.key)) { return true }
+    earlier_key = key_after(queue, call, earlier_key)
+    later_key = key_after(queue, call, later_key)
+    if call is :cancel_keys(keys) and (keys.has(earlier_key) or keys.has(later_key)) { return true }
     if make_call(edit queue, call) is some(gone) {
-      if gone.key == waiting or gone.key == newcomer.key { return true }
+      if gone.key == earlier_key or gone.key == later_key { return true }
     }
   }
 
-  passed = copy (queue.get(waiting) else return false).priority
+  passed = copy (queue.get(earlier_key) else return false).priority
   taken = queue.pop() else return false
-  taken.key != newcomer.key or taken.priority < passed
+  taken.key != later_key or taken.priority < passed
+}
+
+// A change of key costs nobody their place, even if it's refused. Any two who were waiting are
+// still there, with their own priorities and payloads, and still leave in the same order.
+pub fn change_of_key_moves_nobody<K: Key + Copy + Owned, P: Ordered + Copy + Owned, V: Copy + Owned>(
+  edit queue: KeyedQueue<K, P, V>,
+  key: K,
+  new_key: K,
+) {
+  spec before = old queue
+
+  claim every one: K {
+    one_now = if succeeds and one == key { new_key } else { one }
+    if before.stored(one) is some(entry) {
+      queue.holds(one_now, entry.priority, entry.payload) and every other: K {
+        other_now = if succeeds and other == key { new_key } else { other }
+        if before.leaves_before(one, other) { queue.leaves_before(one_now, other_now) }
+      }
+    }
+  }
+
+  queue.change_key(key, new_key)
 }
 
 // Nobody is forgotten. Taking entries until there are none gives every key exactly once, with the
@@ -302,4 +339,5 @@ fn use_every_call<K: Key + Copy + Owned, P: Ordered + Copy + Owned, V: Copy + Ow
   _ = board_shows_what_pops_take(edit queue, 1)
   _ = place_counts_the_pops_before(edit queue, entry.key)
   _ = restart_changes_no_turn(edit queue, [])
+  change_of_key_moves_nobody(edit queue, entry.key, entry.key) catch _ {}
 }
