@@ -12,10 +12,11 @@ import my/keyedqueue { KeyedQueue }
 fn main() {
   // The types are those of the key, the priority and the payload.
   var waiting = KeyedQueue<Text, Int, Text>.new()
-  waiting.add("Ada", 3, "headache")
+  waiting.add("Unknown 1", 3, "headache")
   waiting.add("Ben", 2, "broken wrist")
   waiting.add("Cho", 3, "rash")
 
+  waiting.change_key("Unknown 1", "Ada")  // She's identified, and keeps her turn.
   waiting.reprioritise("Ada", 2)  // She ties with Ben, and she arrived first.
 
   // Prints "Next: Ada", "Next: Ben", and then "Cho has 2 ahead".
@@ -42,6 +43,7 @@ and run it: `stet build demo/main.stet -o tmp/demo && tmp/demo`.
 | `pop()` | Takes the first entry out and returns it, or returns none if the queue is empty. | Amortised logarithmic |
 | `reprioritise(key, priority)` | Raises or lowers a priority. The entry keeps its arrival. Fails with `:unknown_key` if the key isn't there. | Amortised logarithmic |
 | `add_or_update(key, priority, payload)` | Adds an entry, or replaces the priority and payload of one that's there, which keeps its arrival. | Amortised logarithmic |
+| `change_key(key, new_key)` | Gives an entry a new key, and frees the old one. The entry keeps its priority, payload and arrival. Fails with `:unknown_key` if `key` isn't there, or else with `:duplicate_key` if another entry has `new_key`. Giving an entry its own key changes nothing. | Amortised constant |
 | `cancel(key)` | Takes a key's entry out and returns it, or returns none if it isn't there. Adding it again is a new arrival. | Amortised logarithmic |
 | `get(key)`, `has(key)` | Shows a key's entry, or says whether there is one. | A hash lookup |
 | `size()`, `is_empty()` | Says how many entries there are, or whether there are none. | Constant |
@@ -98,6 +100,9 @@ With 100,000 waiting, and text keys and payloads, bench/line.stet measured these
 | `by_arrival`, `reprioritise_all` | 2 to 4 ms |
 | `cancel_where` | 2 ms, and 0.3 to 0.5 µs for each entry that it takes out |
 
+`change_key` took about 0.3 µs with 100,000 short text keys, and 0.4 µs with a million. It also copies
+and hashes one other entry's key, so a very long key can slow the changes of others.
+
 **A number makes the fastest priority.** A `pop` compares all the priorities in one group, which for
 Ints takes a few vector instructions. With a thousand entries, Text priorities took four or five
 times as long as F64s (bench/unusual.stet).
@@ -108,7 +113,8 @@ times as long as F64s (bench/unusual.stet).
 - `peek` and `pop` give the entry with the lowest priority, and of those the one that arrived first.
   They return none exactly when the queue is empty, and `pop` takes the entry that `peek` showed.
 - Nobody jumps the queue. Whatever calls are made, an entry is never taken ahead of one that was
-  waiting when it was added, unless its priority is then lower.
+  waiting when it was added, unless its priority is then lower. That holds if their keys change, too.
+- A change of key costs nobody their place. Everyone is still waiting, to leave in the same order.
 - Nobody is forgotten. Taking entries until there are none gives each key once, with its own priority
   and payload, and never a lower priority after a higher one.
 
@@ -132,6 +138,10 @@ times as long as F64s (bench/unusual.stet).
 - A new entry has the priority and payload that it was given, and a later arrival than every other
   entry, even if its key was in the queue before.
 - `reprioritise` changes just the entry's priority, and `add_or_update` just its priority and payload.
+- `change_key` is refused exactly when the key is missing or another entry has the new one. It gives the
+  right reason, which is the missing key if both apply, and changes nothing. Otherwise the new key has
+  the entry's priority, payload and arrival, and the old key is gone. If they're the same key, nothing
+  changes.
 - `get`, `has` and `cancel` find a key exactly when it's there.
 - An entry that's returned was in the queue, with that priority and payload. After `pop` or `cancel`
   returns it, its key is gone.
@@ -161,15 +171,16 @@ The claims are in keyedqueue.stet, and those about several calls are in proved.s
 
 - **The times.** tests/costs.tests counts all the work in long runs of the queue's calls, with up to
   16,384 Int entries and five patterns of priorities. `peek`, `add`, the lookups and `size` have a
-  constant limit, and the calls that take, cancel or reprioritise have a logarithmic one. A queue that
+  constant limit, and so does `change_key`, which is counted with one pattern since it reads no
+  priority. The calls that take, cancel or reprioritise have a logarithmic limit. A queue that
   goes up and down by four entries or fewer doesn't keep regrouping, and one that does keep regrouping
   has a logarithmic limit too. The calls on the whole line have the limits in the table, and `peek`,
   `add` and `pop` are counted after them too. pairing_heap.tests limits the nodes that the heap visits.
   test/million.stet and test/million_line.stet run a million entries through the built code, and
   test/board.stet checks that a board of ten is at least ten times quicker than a copy.
-- **Memory.** tests/memory.tests checks that a queue which is filled again allocates nothing more, and
-  that the calls which lend entries copy nothing. tests/line.tests checks that `cancel_where` runs no
-  payload's cleanup.
+- **Memory.** tests/memory.tests checks that a queue which is filled again allocates nothing more, that
+  the calls which lend entries copy nothing, and that `change_key` copies no priority or payload.
+  tests/line.tests checks that `cancel_where` and `change_key` run no payload's cleanup.
 - **That your function is asked exactly once about each entry,** in tests/model.tests.
 - **Other types.** tests/model.tests compares runs of calls with a plain sorted list, on queues that
   are large enough to use the heap. It adds tuple and record keys, tuples that hold floats, borrowed
