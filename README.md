@@ -124,8 +124,9 @@ times as long as F64s (bench/unusual.stet).
 - `place_in_line` is the number of `pop`s that come before a key's, and is none exactly when the key
   isn't there.
 - `by_arrival` lists every entry once, earliest first. Adding them to an empty queue is never refused,
-  and gives it the same entries in the same order of arrival. Whatever changes are then made to both
-  queues, that stays so, and each `pop` or `cancel` takes the same key from both.
+  and gives it the same entries in the same order of arrival.
+- A restored queue stays like the original when the same calls are made on both. Each `pop` or
+  `cancel` takes the same key from both.
 - `cancel_where` takes out exactly the entries that match, and leaves the others as they were. It
   returns each one once, with its priority and payload, in the order that they would have left.
 - `reprioritise_all` is refused exactly when a new priority is NaN, and then changes nothing.
@@ -159,13 +160,17 @@ The claims are in keyedqueue.stet, and those about several calls are in proved.s
 
 - **They're for particular types.** Every call is proved with each of these kinds of priority: Int,
   F64, Text, a pair of Ints, and a record of a Text and an F64. The keys are Ints or Texts, and the
-  payloads Ints or lists of Texts. Other types run the same code. If a function of yours calls the
-  queue and has a claim, Stet proves for your types what that claim relies on, and not all of the above.
+  payloads Ints or lists of Texts. Other types run the same code.
+- **For other types, they can stop your release.** If your program has a claim, even one that isn't
+  about the queue, Stet proves some of the queue's claims again for your types. That can fail if you
+  call `first_entries` and your priority is or holds a list or an array. It's a bug (REVIEWS.md).
 - **They're for particular functions.** `cancel_where` is proved with a function that looks the key up
-  in any Set, and `reprioritise_all` with one that looks it up in any Map. Those can give any answers.
+  in any Set, and `reprioritise_all` with one that looks it up in any Map. Those stand for any
+  function that goes only by the entry that it's shown. One that counts, or remembers what it was
+  asked before, isn't covered, and can pick different entries in a restored queue.
 - They take std's claims about Map, List, Heap and sorting as given.
-- They say nothing about time or memory. Running out of memory stops the program, and so does adding
-  to a queue that has 2^32 - 1 entries.
+- They say nothing about time, memory or a payload's cleanup. Running out of memory stops the program,
+  and so does adding to a queue that has 2^32 - 1 entries.
 
 ## What's only tested
 
