@@ -67,3 +67,45 @@ All of it was from separate projects that added the package.
 - The demo, and callers that say `must only panic explicitly` or `must not panic`.
 
 I didn't try a full queue of 2^32 - 1 entries, which needs more memory than I had.
+
+## 2027-01-06, at 09c1541
+
+A second review, of what the first didn't try. I found no new bug. The one above is still there.
+
+### Gaps, for the owner to decide
+
+README.md doesn't warn of these. None gives a wrong answer, and I don't count them as bugs, since they
+follow from what a Map or a comparison costs.
+
+- **A copy costs as much as the queue's busiest moment.** Add a million Int entries, take all but ten,
+  and keep 100 copies, as for undo. That took 0.44 s and 1.7 GB, against 0.1 ms and 13 MB if the queue
+  only ever had ten. After 100,000 entries it took 210 MB. A plain Map does the same at half the cost.
+  Copies of a queue that's restored from `by_arrival` are cheap again.
+- **One long priority slows calls on other entries.** Add an entry whose priority is a long run of "m",
+  and then the keys 0 to 99 at "z". Reprioritise key 3 to "a" and "b" in turn, 100,000 times. That took
+  0.04 s when the long priority was 1 KB, 0.85 s at 100 KB and 8.6 s at 1 MB, though its first letter
+  tells it from every other. It matters if strangers can choose Text priorities of any length.
+- **Built as JavaScript, a queue holds 2^24 entries,** and not the 2^32 - 1 in README.md. On node,
+  adding entry 16,777,217 stopped the program with "ran out of memory". That's node's limit for a Map.
+
+### What I tried
+
+All of it was from separate projects that added the package.
+- Other builds. A new list model ran 48,000 steps for each of 12 sets of types, with up to 340 entries,
+  in a plain build, a release, `--dev`, `--min`, `--no-avx512` and JavaScript. All agreed with it.
+- Other types, in that model: `()`, optionals, recursive variants, Decimals, refined and distinct types,
+  Frozen values, i128, Ints around 2^53, and text that sorts differently in UTF-16.
+- A triage desk built as a Wasm and as a JavaScript library, against a model written in JavaScript that
+  also checked each refusal's reason. Reusing a few keys took about as long with 300,000 waiting as
+  with 1,000.
+- 500 random patterns of repeated calls, aimed at the groups and their leaders, starting from 5,000 and
+  from 500,000 entries. The worst averaged 0.11 and 0.27 µs a step.
+- Fifty tasks sharing a queue, a queue that's a constant, functions as payloads, and queues inside
+  queues, to a depth of 200,000.
+- Misuse: reading a lent entry after a change, using the queue inside its own `reprioritise_all`, and
+  changing to a borrowed key that doesn't live long enough. None of those compiles.
+- Releases of 21 callers that have claims, which all passed. Some pass functions that count, loop, may
+  panic, or use the clock or random numbers. Others have payloads with Maps, claims or cleanups. One
+  proves rules of its own from the queue's claims.
+
+I didn't try other processors, a host other than node, or a full queue of 2^32 - 1 entries.
