@@ -328,6 +328,15 @@ Urgency is Ordered
 
 pub fn with_records(entry: Entry<Int, Urgency, Int>) { use_every_call(entry) }
 
+pub fn with_lists(entry: Entry<Text, List<Int>, Int>) { use_every_call(entry) }
+
+pub fn with_arrays(entry: Entry<Int, [F64; 2], Int>) { use_every_call(entry) }
+
+pub data Referral { level: Int, wards: List<Text> }
+Referral is Ordered
+
+pub fn with_lists_in_records(entry: Entry<Int, Referral, Int>) { use_every_call(entry) }
+
 fn use_every_call<K: Key + Copy + Owned, P: Ordered + Copy + Owned, V: Copy + Owned>(
   entry: Entry<K, P, V>,
 ) {
