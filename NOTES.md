@@ -26,6 +26,8 @@
     restored. It keeps its priority, payload and arrival, and its old key is free for a new arrival.
 12. Changing a key takes amortised logarithmic time or better, copies no payload and runs no payload's
     cleanup.
+13. A claim of the user's own doesn't stop their release when their priorities are, or hold, lists or
+    arrays.
 
 ## Other rules
 - If a call has both a NaN priority and a duplicate or unknown key, it's refused for the priority.

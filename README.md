@@ -159,11 +159,15 @@ The claims are in keyedqueue.stet, and those about several calls are in proved.s
 ### Where the proofs stop
 
 - **They're for particular types.** Every call is proved with each of these kinds of priority: Int,
-  F64, Text, a pair of Ints, and a record of a Text and an F64. The keys are Ints or Texts, and the
-  payloads Ints or lists of Texts. Other types run the same code.
-- **For other types, they can stop your release.** If your program has a claim, even one that isn't
-  about the queue, Stet proves some of the queue's claims again for your types. That can fail if you
-  call `first_entries` and your priority is or holds a list or an array. It's a bug (REVIEWS.md).
+  F64, Text, a pair of Ints, a list of Ints, an array of two F64s, a record of a Text and an F64, and a
+  record that holds a list of Texts. The keys are Ints or Texts, and the payloads Ints or lists of
+  Texts. Other types run the same code.
+- **Your release may prove them again.** If your program has a claim, even one that isn't about the
+  queue, Stet proves some of the queue's claims for your types. That works for priorities that are or
+  hold lists or arrays, and test/list_priorities.sh and slow/list_priorities.sh release such programs.
+  It does need Stet to prove that your type's `<` is an order. The one kind of type for which that's
+  known to fail is an array of floats nested three deep, such as `[[[F64; 2]; 2]; 2]`. A flat array of
+  the same numbers sorts the same way, and releases.
 - **They're for particular functions.** `cancel_where` is proved with a function that looks the key up
   in any Set, and `reprioritise_all` with one that looks it up in any Map. Those stand for any
   function that goes only by the entry that it's shown. One that counts, or remembers what it was

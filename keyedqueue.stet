@@ -3,6 +3,7 @@
 
 pub module
 
+import ./rank { Rank, order_is_strict_and_weak, two_priorities_compare }
 import ./ranking { Ranking, arrivals_ran_out, max_entries }
 
 part proofs/keyedqueue
@@ -122,7 +123,12 @@ pub fn KeyedQueue.place_in_line(self, key: K) -> Size? {
   claim (result is not none) == @has(key)
   claim if result is some(place) { place == @count_ahead(key) }
 
-  @ranking.count_ahead(try @position(key))
+  at = try @position(key)
+  prove every other in 0..@size() {
+    @ranking.is_ahead(other, at) == @leaves_before(@payloads.keys()[other], key)
+  }
+
+  @ranking.count_ahead(at)
 }
 
 // Lists every entry, earliest arrival first, in the time of a sort. Adding them in that order to an
@@ -324,7 +330,7 @@ pub fn KeyedQueue.cancel_where(
   var leavers = @remove_marked(leaves)
   proof leavers_can_be_ordered(before, leavers)
   leavers.sort_with(Leaver.comes_before)
-  prove before.had_all(leavers)
+  proof sorted_leavers_are_in_line(before, leavers)
   entries_of(leavers)
 }
 

@@ -350,3 +350,17 @@ fn use_every_call<K: Key + Copy + Owned, P: Ordered + Copy + Owned, V: Copy + Ow
   _ = restart_changes_no_turn(edit queue, [])
   change_of_key_moves_nobody(edit queue, entry.key, entry.key) catch _ {}
 }
+
+// These are among the hardest comparisons to prove anything of. They show that the queue's own
+// claims, which a caller's release proves again, need only the laws in proofs/rank.stet.
+
+pub fn with_paths(call: Call<Int, List<[F64; 2]>, Int>) { use_queue_alone(call) }
+
+pub fn with_grids(call: Call<Int, [[F64; 3]; 3], Int>) { use_queue_alone(call) }
+
+fn use_queue_alone<P: Ordered + Copy + Owned>(call: Call<Int, P, Int>) {
+  var queue = KeyedQueue<Int, P, Int>.new()
+  _ = make_call(edit queue, call)
+  _ = (queue.peek(), queue.get(0), queue.place_in_line(0))
+  _ = (queue.first_entries(1), queue.by_arrival())
+}

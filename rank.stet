@@ -1,3 +1,5 @@
+part proofs/rank
+
 // What decides an entry's turn to leave. No two entries have the same arrival.
 pub data Rank<P: Ordered + Owned> { priority: P, arrival: Int }
 
@@ -17,7 +19,10 @@ pub inline fn RankView.comes_before(self, other: RankView<P>) -> Bool {
 // The claims about order, in every module, are written in these terms. They don't call
 // `comes_before`, so that a slip in it can't change them too.
 
+// A caller's release proves our claims again for its own priorities, and a proof that looks into
+// how lists or arrays compare can get lost. So this is opaque, and proofs/rank.stet has its laws.
 pub spec fn Rank.precedes(self, other: Rank<P>) -> Bool {
+  opaque
   if @priority == other.priority { @arrival < other.arrival } else { @priority < other.priority }
 }
 

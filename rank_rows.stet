@@ -2,7 +2,10 @@
 // are kept apart from arrivals, so that vector instructions can compare them if they're numbers.
 
 import masks
-import ./rank { Rank, have_one_order, is_first }
+import ./rank {
+  Rank, have_one_order, is_first, lowest_comes_first, three_priorities_compare,
+  two_priorities_compare,
+}
 
 // A row has one bit of a u32 for each rank. Rows of 16 and of 64 were slower on bench/loads.stet.
 pub const row_size = 32
@@ -59,6 +62,8 @@ pub fn RankRows.pop_row(edit self, edit ranks: List<Rank<P>>) {
 
 // This reads the arrival only for a tie, which usually saves a wait for memory.
 pub inline fn RankRows.comes_before(self, at: Int, other: Rank<P>) -> Bool {
+  claim if 0 <= at < @priorities.size == @arrivals.size { result == @rank_at(at).precedes(other) }
+
   @priorities[at] < other.priority
     or (@priorities[at] == other.priority and @arrivals[at] < other.arrival)
 }
@@ -93,6 +98,12 @@ simd fn find_first<P: Ordered + Owned>(priorities: [P], arrivals: [Int]) -> Int 
     invariant 0 <= first < row_size and identical(lowest, priorities[first])
     invariant every other in 0..at { not (priorities[other] < lowest) }  // It's the lowest so far.
 
+    prove every other in 0..at {
+      if priorities[at] < lowest { not (priorities[other] < priorities[at]) }
+    } by {
+      three_priorities_compare(priorities[other], priorities[at], lowest)
+    }
+
     spec first = if priorities[at] < lowest { at } else { first }
     lowest = if priorities[at] < lowest { priorities[at] } else { lowest }
   }
@@ -102,11 +113,24 @@ simd fn find_first<P: Ordered + Owned>(priorities: [P], arrivals: [Int]) -> Int 
       ranks[at].priority == ranks[at].priority
         and (priorities[at] == lowest or lowest < priorities[at])
     }
+  } by {
+    prove lowest == lowest by { prove ranks[first].priority == ranks[first].priority }
+    prove every at in 0..row_size { priorities[at] == lowest or lowest < priorities[at] } by {
+      prove ranks[at].priority == ranks[at].priority
+      two_priorities_compare(priorities[at], lowest)
+    }
   }
 
   tied = masks.bitmask_x32(at => priorities[at] == lowest)
   if tied.count_ones() == 1 {
     prove every at in 0..row_size { (priorities[at] == lowest) == (at == tied.trailing_zeros()) }
+    prove if have_one_order(ranks) { is_first(ranks, tied.trailing_zeros(), row_size) } by {
+      only = tied.trailing_zeros()
+      prove every at in 0..row_size { at == only or ranks[only].precedes(ranks[at]) } by {
+        lowest_comes_first(ranks[only], ranks[at], lowest)
+      }
+    }
+
     return tied.trailing_zeros()
   }
 
@@ -124,7 +148,12 @@ simd fn find_first<P: Ordered + Owned>(priorities: [P], arrivals: [Int]) -> Int 
     earliest = min(earliest, if priorities[at] == lowest { arrival } else { Int.max_value() })
   }
 
-  prove if have_one_order(ranks) { is_first(ranks, first, row_size) }
+  prove if have_one_order(ranks) { is_first(ranks, first, row_size) } by {
+    prove every at in 0..row_size { at == first or ranks[first].precedes(ranks[at]) } by {
+      lowest_comes_first(ranks[first], ranks[at], lowest)
+    }
+  }
+
   prove if have_one_order(ranks) {
     every at in 0..row_size { (arrivals[at] == earliest) == (at == first) }
   }

@@ -1,7 +1,7 @@
 // A short stack of ranks that knows which of them comes first. Pushing takes one comparison, and
 // popping takes none.
 
-import ./rank { Rank, have_one_order, is_first }
+import ./rank { Rank, have_one_order, is_first, priority_goes_first }
 
 pub type RankStack<P: Ordered + Owned, capacity> {
   pub readonly ranks: List<Rank<P>> = [],
@@ -43,6 +43,7 @@ pub inline fn RankStack.push_latest(edit self, take rank: Rank<P>) {
   top = @ranks.size
   @ranks.push(rank)
   first = @firsts[max(top - 1, 0)]
+  proof priority_goes_first(@ranks[top], @ranks[first])
   @firsts[top] = if @ranks[top].priority < @ranks[first].priority { u8(top) } else { first }
 }
 
@@ -88,6 +89,7 @@ fn find_firsts<P: Ordered + Owned>(ranks: [Rank<P>], edit firsts: [u8], start: I
 
     rank = ranks[at]
     wins = (rank.priority < priority) | ((rank.priority == priority) & (rank.arrival < arrival))
+    prove wins == rank.precedes(ranks[first]) by { priority_goes_first(rank, ranks[first]) }
     first = if wins { u8(at) } else { first }
     priority = if wins { rank.priority } else { priority }
     arrival = if wins { rank.arrival } else { arrival }

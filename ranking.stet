@@ -13,7 +13,7 @@
 //     members  a b C d e    =>    node  C    row  a b e d
 
 import ./pairing_heap { PairingHeap }
-import ./rank { Rank, RankView, have_one_order, is_first }
+import ./rank { Rank, RankView, have_one_order, is_first, order_is_strict_and_weak }
 import ./rank_rows { RankRows, row_size }
 import ./rank_stack { RankStack }
 
@@ -181,6 +181,7 @@ fn Ranking.first_candidates(self) -> Heap<RankView<P>> {
     views.push(@view_at(ungrouped))
   }
 
+  proof views_can_be_ordered(self, views)
   Heap.of(views, RankView.comes_before)
 }
 
@@ -205,7 +206,9 @@ fn Ranking.add_followers(self, edit candidates: Heap<RankView<P>>, leader: u32) 
     }
 
     if member == leader { continue }
-    candidates.push(@view_at(member), RankView.comes_before)
+    follower = @view_at(member)
+    proof views_can_be_ordered(self, candidates.items() + [follower])
+    candidates.push(follower, RankView.comes_before)
   }
 }
 
@@ -365,6 +368,7 @@ inline fn Ranking.update(edit self, at: u32, edit priority: P, arrival: Int?) {
   place = place_in_rows(group, member, leader)
   swap(edit @rows.priorities[place], edit priority)
   if arrival is some(given) { @rows.arrivals[place] = given }
+  proof leads_or_follows(before, group, @rows.rank_at(place))
   if @rows.comes_before(place, @heap.ranks[group]) {
     @heap.lower_rank(group, (edit rank) => {
       exchange(edit @rows, group, leader, edit rank)
@@ -437,6 +441,7 @@ inline fn choose_leader<P: Ordered + Owned>(
   claim if have_one_order(rows.row(group) + [rank]) { leads(rank, rows, group) }
 
   member = Member(rows.first_in(group))
+  proof if have_one_order(rows.row(group) + [rank]) { one_of_two_leads(rank, rows, group, member) }
   if not rows.comes_before(group * row_size + member, rank) { return last_member }
 
   exchange(edit rows, group, member, edit rank)

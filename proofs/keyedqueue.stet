@@ -37,12 +37,53 @@ spec fn KeyedQueue.has_lost_marked(
     }
 }
 
+spec fn Leaver.rank<K, P: Ordered + Owned, V>(self) -> Rank<P> {
+  Rank { priority: @entry.priority, arrival: @arrival }
+}
+
 proof fn leavers_can_be_ordered<K: Key + Copy, P: Ordered + Owned, V>(
   queue: KeyedQueue<K, P, V>,
   leavers: [Leaver<K, P, V>],
 ) {
   require queue.had_all(leavers)
   claim is_strict_weak_order(leavers, Leaver.comes_before)
+
+  prove every leaver in leavers { leaver.entry.priority == leaver.entry.priority }
+  prove every a in leavers {
+    every b in leavers {
+      every c in leavers {
+        not (a.comes_before(b) and b.comes_before(a))
+          and (not a.comes_before(c) or a.comes_before(b) or b.comes_before(c))
+      }
+    }
+  } by {
+    order_is_strict_and_weak(a.rank(), b.rank(), c.rank())
+  }
+}
+
+// Sorting only says that no leaver comes before an earlier one. But no two of them tie.
+proof fn sorted_leavers_are_in_line<K: Key + Copy, P: Ordered + Owned, V>(
+  queue: KeyedQueue<K, P, V>,
+  leavers: [Leaver<K, P, V>],
+) {
+  require queue.had_all(leavers)
+  require every later in 0..leavers.size {
+    every earlier in 0..later { not leavers[later].comes_before(leavers[earlier]) }
+  }
+
+  claim every later in 0..leavers.size {
+    every earlier in 0..later {
+      queue.leaves_before(leavers[earlier].entry.key, leavers[later].entry.key)
+    }
+  }
+
+  prove every leaver in leavers { leaver.entry.priority == leaver.entry.priority }
+  prove every later in 0..leavers.size {
+    every earlier in 0..later { leavers[earlier].comes_before(leavers[later]) }
+  } by {
+    prove leavers[earlier].arrival != leavers[later].arrival
+    two_priorities_compare(leavers[earlier].entry.priority, leavers[later].entry.priority)
+  }
 }
 
 // The keys that would leave before `key`, in no particular order.

@@ -53,6 +53,43 @@ spec fn Layout.has_true_leaders(self) -> Bool {
   @has_whole_groups() and every group in 0..@leaders.size { leads(@nodes[group], @rows, group) }
 }
 
+// A rank either precedes a whole row, or follows that row's first member, as the others do.
+proof fn one_of_two_leads<P: Ordered + Owned>(
+  rank: Rank<P>,
+  rows: RankRows<P>,
+  group: Int,
+  member: Int,
+) {
+  require 0 <= group, (group + 1) * row_size <= min(rows.priorities.size, rows.arrivals.size)
+  require have_one_order(rows.row(group) + [rank]), is_first(rows.row(group), member, row_size)
+
+  spec first = group * row_size + member
+
+  claim leads(rank, rows, group) or rows.rank_at(first).precedes(rank)
+  claim every place in group * row_size..(group + 1) * row_size {
+    place == first or rows.rank_at(first).precedes(rows.rank_at(place))
+  }
+
+  ranks = rows.row(group) + [rank]
+  prove every place in group * row_size..(group + 1) * row_size {
+    identical(rows.rank_at(place), rows.row(group)[place - group * row_size])
+  }
+
+  prove ranks[member].precedes(ranks[row_size]) or ranks[row_size].precedes(ranks[member])
+}
+
+// A new rank either precedes a group's leader, and so its whole row, or follows that leader.
+proof fn leads_or_follows<P: Ordered + Owned>(layout: Layout<P>, group: Int, rank: Rank<P>) {
+  require layout.has_true_leaders(), 0 <= group < layout.leaders.size
+
+  spec leader = layout.nodes[group]
+
+  claim if rank.precedes(leader) { leads(rank, layout.rows, group) }
+  claim if rank.priority == rank.priority and leader.priority == leader.priority {
+    rank.arrival == leader.arrival or rank.precedes(leader) or leader.precedes(rank)
+  }
+}
+
 // A group's leader precedes its other members, so the first leader precedes every group's members.
 proof fn first_node_precedes_the_groups<P: Ordered + Owned>(layout: Layout<P>, top: Int) {
   require layout.has_true_leaders(), is_first(layout.nodes, top, layout.nodes.size)
@@ -157,6 +194,24 @@ spec fn Ranking.are_candidates(self, views: [RankView<P>], listed: [u32]) -> Boo
   }
 }
 
+// A Heap needs this of its items. It holds because no entry's priority is NaN.
+proof fn views_can_be_ordered<P: Ordered + Owned>(ranking: Ranking<P>, views: [RankView<P>]) {
+  require every view in views { ranking.has_view(view) }
+  claim is_strict_weak_order(views, RankView.comes_before)
+
+  prove every view in views { view.priority == view.priority }
+  prove every a in views {
+    every b in views {
+      every c in views {
+        not (a.comes_before(b) and b.comes_before(a))
+          and (not a.comes_before(c) or a.comes_before(b) or b.comes_before(c))
+      }
+    }
+  } by {
+    order_is_strict_and_weak(ranking.rank_at(a.at), ranking.rank_at(b.at), ranking.rank_at(c.at))
+  }
+}
+
 proof fn leaders_are_ahead<P: Ordered + Owned>(ranking: Ranking<P>) {
   claim every at in 0..ranking.size() {
     front = ranking.front_of(at)
@@ -182,6 +237,7 @@ proof fn candidates_cover_the_rest<P: Ordered + Owned>(
   claim views.size > 0 or listed.size >= ranking.size()
   claim is_strict_weak_order(views, RankView.comes_before)
 
+  views_can_be_ordered(ranking, views)
   if views.size == 0 {
     pigeonhole(range_list(0, ranking.size()), at => at, listed.map(at => Int(at)))
   }
@@ -206,6 +262,12 @@ proof fn earliest_candidate_is_next<P: Ordered + Owned>(
   prove every at in 0..ranking.size() {
     if times_in(views, at) > 0 { not ranking.is_ahead(at, next.at) }
   }
+
+  prove every at in 0..ranking.size() {
+    if ranking.is_ahead(at, next.at) { ranking.is_ahead(ranking.front_of(at), next.at) }
+  }
+
+  prove every at in 0..ranking.size() { ranking.is_ahead(at, next.at) == is_listed(listed, at) }
 }
 
 // Setting every priority.

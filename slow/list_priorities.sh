@@ -9,3 +9,13 @@ $release board 'List<Text>' '["b"]' '["a"]'
 $release board '[Int; 2]' '[2, 1]' '[1, 2]'
 $release board Urgency 'Urgency { levels: [2] }' 'Urgency { levels: [1] }'
 $release every_call 'List<Int>' '[1, 0]' '[1]'
+
+# The more parts a comparison has, the harder it is on a proof that looks inside it (rank.stet).
+$release every_call 'List<List<Int>>' '[[2]]' '[[1]]'
+$release every_call '[F64; 2]' '[2.0, 1.0]' '[1.0, 2.0]'
+$release every_call '[[Int; 2]; 2]' '[[1, 2], [2, 2]]' '[[1, 2], [2, 1]]'
+$release every_call '(Int, List<Text>, F64, [F64; 2], Text)' \
+  '(2, [], 0.0, [0.0, 0.0], "")' '(1, [], 0.0, [0.0, 0.0], "")'
+$release every_call 'List<[F64; 2]>' '[[2.0, 1.0]]' '[]'
+$release every_call '(List<F64>, List<F64>)' '([2.0], [])' '([1.0], [])'
+$release every_call '[[F64; 3]; 3]' '[[2.0; 3]; 3]' '[[1.0; 3]; 3]'
