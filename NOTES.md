@@ -15,9 +15,11 @@
 5. Peeking takes constant time and adding is cheap. Taking, cancelling and reprioritising take
    amortised logarithmic time, whatever the order of the calls, including those on the whole line.
 6. The listed line, and each place in it, are exactly what taking entries one by one would give.
-7. A queue that's restored from its list by arrival answers every later call as the original would.
+7. A queue that's restored from its list by arrival answers every later call as the original would,
+   even with a function that counts.
 8. Changing many entries leaves the queue as the same changes made one at a time would, or is refused
-   and changes nothing. The user's function is asked exactly once about each entry.
+   and changes nothing. The user's function is asked exactly once about each entry, by arrival,
+   earliest first, and before anything changes.
 9. Listing entries or finding a place changes nothing, copies no payload and uses up no arrival.
 10. A place in line costs at most one pass, and the first n one pass plus logarithmic work for each
     entry listed. Listing by arrival and changing many entries cost no more than a sort, which
@@ -34,5 +36,3 @@
 - Changing a key that isn't there is refused for an unknown key, even if the new key is taken.
 - The priorities 0.0 and -0.0 tie, and infinities are allowed.
 - Reprioritising all asks about every entry even if an earlier answer was NaN.
-- The order in which the user's function is asked isn't promised, and can differ in a restored queue.
-  So rule 7 is for a function whose answer depends on the entry, and not on what it was asked before.

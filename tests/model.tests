@@ -76,7 +76,8 @@ fn Model.check_shown<K, P, V: Numbered>(self, view: EntryView<K, P, V>) -> Int {
   view.payload.number()
 }
 
-fn Model.payloads(self) -> List<Int> { @items.map(item => item.payload).sorted() }
+// A user's function is asked about each entry once, earliest arrival first.
+fn Model.payloads_by_arrival(self) -> List<Int> { @items.map(item => item.payload) }
 
 fn refusal_of(call: fn() fails Refusal) -> Refusal? {
   call() catch refusal { return refusal }
@@ -208,7 +209,7 @@ fn agrees_with_model<K: Key + Copy, P: Ordered + Copy + Owned, V: Numbered>(
 
         var cancelled = List<Entry<K, P, Int>?>()
         for entry in take entries { cancelled.push(item_taken(some(entry))) }
-        expect asked.sorted() == model.payloads()
+        expect asked == model.payloads_by_arrival()
         expect cancelled == model.cancel_where(rule).map(item => some(item))
       }
       :reprioritise_all(rule, choices) => {
@@ -218,7 +219,7 @@ fn agrees_with_model<K: Key + Copy, P: Ordered + Copy + Owned, V: Numbered>(
           rule.new_priority(choices, view.priority, view.payload.number())
         }))
 
-        expect asked.sorted() == model.payloads()
+        expect asked == model.payloads_by_arrival()
         expect refusal == model.reprioritise_all(rule, choices)
       }
     }
