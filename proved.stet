@@ -312,6 +312,50 @@ pub fn cancel_keys<K: Key + Copy + Owned, P: Ordered + Copy + Owned, V: Copy + O
   _ = queue.cancel_where(entry => keys.has(entry.key))
 }
 
+// A function that counts is asked about each entry once, earliest arrival first. A restored queue
+// has the same order of arrival, so it asks as the original would. These return the keys as asked.
+
+pub fn cancel_first_asked<K: Key + Copy + Owned, P: Ordered + Copy + Owned, V: Copy + Owned>(
+  edit queue: KeyedQueue<K, P, V>,
+  count: Int,
+) -> List<K> {
+  claim are_keys_by_arrival(result, old queue)
+
+  var asked = List<K>()
+  _ = queue.cancel_where(entry => {
+    asked.push(entry.key)
+    asked.size <= count
+  })
+
+  asked
+}
+
+pub fn reprioritise_first_asked<K: Key + Copy + Owned, P: Ordered + Copy + Owned, V: Copy + Owned>(
+  edit queue: KeyedQueue<K, P, V>,
+  count: Int,
+  priority: P,
+) -> List<K> {
+  claim are_keys_by_arrival(result, old queue)
+
+  var asked = List<K>()
+  queue.reprioritise_all(entry => {
+    asked.push(entry.key)
+    if asked.size <= count { copy priority } else { copy entry.priority }
+  }) catch _ {}
+
+  asked
+}
+
+spec fn are_keys_by_arrival<K: Key + Copy, P: Ordered + Owned, V>(
+  keys: [K],
+  queue: KeyedQueue<K, P, V>,
+) -> Bool {
+  keys.size == queue.size() and every later in 0..keys.size {
+    queue.has(keys[later])
+      and every earlier in 0..later { queue.arrived_before(keys[earlier], keys[later]) }
+  }
+}
+
 // A generic function is only proved for the types that it's called with. These calls have all of
 // the queue, and the rules above, proved for each kind of priority.
 
@@ -348,6 +392,8 @@ fn use_every_call<K: Key + Copy + Owned, P: Ordered + Copy + Owned, V: Copy + Ow
   _ = board_shows_what_pops_take(edit queue, 1)
   _ = place_counts_the_pops_before(edit queue, entry.key)
   _ = restart_changes_no_turn(edit queue, [])
+  _ = cancel_first_asked(edit queue, 1)
+  _ = reprioritise_first_asked(edit queue, 1, entry.priority)
   change_of_key_moves_nobody(edit queue, entry.key, entry.key) catch _ {}
 }
 
