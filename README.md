@@ -67,8 +67,8 @@ lend them, with no copy, and so do the two calls that show entries to a function
   before you `add`. `add_or_update` also drops the payload that it replaces.
 - **To save a queue,** write out `by_arrival()`. Adding those entries to an empty queue, in that order,
   restores it. Don't save it in the order of leaving, which loses the arrivals.
-- **Your function** is asked exactly once about each entry, before anything changes, and can't fail. The
-  order isn't promised, and can differ in a restored queue, so don't let an answer depend on it.
+- **Your function** is asked exactly once about each entry, earliest arrival first, before anything
+  changes. So it can count, and still gives a restored queue the same answers. It can't fail.
 - **An occasional call is slow.** The first `pop` after a million `add`s may visit every group.
 - **Memory** is reused as entries leave, and is freed when the queue is dropped. Like a Map, a queue
   holds up to 2^32 - 1 entries.
@@ -97,8 +97,9 @@ With 100,000 waiting, and text keys and payloads, bench/line.stet measured these
 | `first_entries(10)` | 0.02 to 0.04 ms |
 | `first_entries(100_000)` | 11 to 32 ms |
 | `place_in_line` | 0.5 ms |
-| `by_arrival`, `reprioritise_all` | 2 to 4 ms |
-| `cancel_where` | 2 ms, and 0.3 to 0.5 µs for each entry that it takes out |
+| `by_arrival` | 2 to 4 ms |
+| `reprioritise_all` | 3 to 6 ms |
+| `cancel_where` | 2 to 4 ms, and 0.3 to 0.5 µs for each entry that it takes out |
 
 `change_key` took about 0.3 µs with 100,000 short text keys, and 0.4 µs with a million. It also copies
 and hashes one other entry's key, so a very long key can slow the changes of others.
@@ -131,6 +132,7 @@ times as long as F64s (bench/unusual.stet).
   returns each one once, with its priority and payload, in the order that they would have left.
 - `reprioritise_all` is refused exactly when a new priority is NaN, and then changes nothing.
   Otherwise each entry gets its new priority, and keeps its payload and arrival.
+- Both of those ask about each entry exactly once, earliest arrival first.
 
 **What each call on one entry changes.**
 - `add` is refused exactly when the key is there already or the priority is NaN. `reprioritise` is
@@ -170,8 +172,8 @@ The claims are in keyedqueue.stet, and those about several calls are in proved.s
   the same numbers sorts the same way, and releases.
 - **They're for particular functions.** `cancel_where` is proved with a function that looks the key up
   in any Set, and `reprioritise_all` with one that looks it up in any Map. Those stand for any
-  function that goes only by the entry that it's shown. One that counts, or remembers what it was
-  asked before, isn't covered, and can pick different entries in a restored queue.
+  function that goes only by the entry that it's shown. The order of asking is proved with functions
+  that count. That each answer of such a function goes to the right entry is only tested.
 - They take std's claims about Map, List, Heap and sorting as given.
 - They say nothing about time, memory or a payload's cleanup. Running out of memory stops the program,
   and so does adding to a queue that has 2^32 - 1 entries.
@@ -190,7 +192,7 @@ The claims are in keyedqueue.stet, and those about several calls are in proved.s
 - **Memory.** tests/memory.tests checks that a queue which is filled again allocates nothing more, that
   the calls which lend entries copy nothing, and that `change_key` copies no priority or payload.
   tests/line.tests checks that `cancel_where` and `change_key` run no payload's cleanup.
-- **That your function is asked exactly once about each entry,** in tests/model.tests.
+- **What a function that counts does to a queue,** whether it's restored or not, in tests/asking.tests.
 - **Other types.** tests/model.tests compares runs of calls with a plain sorted list, on queues that
   are large enough to use the heap. It adds tuple and record keys, tuples that hold floats, borrowed
   keys and payloads, and payloads that can't be copied.

@@ -294,7 +294,7 @@ pub inline fn KeyedQueue.cancel(edit self, key: K) -> Entry<K, P, V>? {
 }
 
 // Takes out every entry that `matches`, and returns them in the order that they would have left, in
-// the time of a sort. `matches` is asked once about each entry, in no promised order.
+// the time of a sort. `matches` is asked once about each entry, earliest arrival first.
 pub fn KeyedQueue.cancel_where(
   edit self,
   matches: fn(EntryView<K, P, V>) -> Bool,
@@ -335,7 +335,7 @@ pub fn KeyedQueue.cancel_where(
 }
 
 // Gives each entry the priority that `new_priority` returns for it, in the time of a sort. Entries
-// keep their arrivals. `new_priority` is asked once about each entry, in no promised order. The
+// keep their arrivals. `new_priority` is asked once about each entry, earliest arrival first. The
 // only refusal is `:unordered_priority`, and then no entry changes.
 pub fn KeyedQueue.reprioritise_all(edit self, new_priority: fn(EntryView<K, P, V>) -> P)
     fails Refusal {
@@ -408,13 +408,36 @@ fn entries_of<K, P: Ordered, V>(take leavers: List<Leaver<K, P, V>>) -> List<Ent
   entries
 }
 
-// Returns the user's answer for each position. Nothing changes until all of them are in, so a
-// function that panics leaves the queue whole.
+// Returns the user's answer for each position. It asks by arrival, since a restored queue has its
+// entries at other positions. Nothing changes until all of the answers are in, so a function that
+// panics leaves the queue whole.
 inline fn KeyedQueue.ask_about_each<K, P, V, Answer: Owned>(
   self,
   ask: fn(EntryView<K, P, V>) -> Answer,
 ) -> List<Answer> {
-  List.filled_by(@payloads.size, at => ask(@view_at(u32(at))))
+  positions = @ranking.positions_by_arrival()
+  var answers = List<Answer?>.filled_by(positions.size, _ => none)
+  for done, at in positions {
+    invariant answers.size == @size()
+      and every asked in positions[..done] { identical(answers[asked], some(ask(@view_at(asked)))) }
+
+    answers[at] = some(ask(@view_at(at)))
+  }
+
+  values_of(answers)
+}
+
+fn values_of<T: Owned>(take answers: List<T?>) -> List<T> {
+  claim result.size == (old answers).size
+  claim every at in 0..result.size { identical(some(result[at]), (old answers)[at]) }
+
+  var values = List<T>()
+  values.reserve(answers.size)
+  for answer in take answers {
+    values.push(answer else panic("every entry was asked about"))
+  }
+
+  values
 }
 
 fn KeyedQueue.position(self, key: K) -> u32? { u32(try @payloads.position(key)) }

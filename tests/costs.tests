@@ -219,7 +219,7 @@ test "cancelling all that match takes the work of a sort" {
 test "reprioritising all takes no more than the work of a sort" {
   size = 1 << each(log_sizes)
   (factor, shift) = (each(1, 0, -1), each(10_000_000, 0, -10_000_000))
-  expect stays_within(110 * size, Load.churned(size, each(Pattern.all)), 1, (edit load, _) => {
+  expect stays_within(240 * size, Load.churned(size, each(Pattern.all)), 1, (edit load, _) => {
     load.queue.reprioritise_all(entry => entry.priority * factor + shift) catch _ {
       panic("an Int can be ordered")
     }

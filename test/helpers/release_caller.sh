@@ -29,6 +29,17 @@ case $calls in
   if queue.pop() is some(entry) { Console.print(entry.key) }
   if queue.cancel("Dev") is some(entry) { Console.print(entry.key) }
   for entry in queue.cancel_where(view => view.payload == "rash") { Console.print(entry.key) }
+  var asked = 0
+  queue.reprioritise_all(_ => {
+    asked += 1
+    copy high
+  })
+
+  _ = queue.cancel_where(_ => {
+    asked += 1
+    asked == 1
+  })
+
   for entry in queue.by_arrival() { Console.print(entry.key) }'
     expected='Ben Cho Ada Zoe rash 2 4 Ada Dev Zoe Ben'
     ;;
