@@ -27,7 +27,7 @@
 11. An entry whose key is changed keeps its turn, also in later ties and in a queue that's saved and
     restored. It keeps its priority, payload and arrival, and its old key is free for a new arrival.
 12. Changing a key takes amortised logarithmic time or better, copies no payload and runs no payload's
-    cleanup.
+    cleanup. What it costs doesn't depend on how long the other entries' keys are.
 13. A claim of the user's own doesn't stop their release when their priorities are, or hold, lists or
     arrays.
 
