@@ -43,7 +43,7 @@ and run it: `stet build demo/main.stet -o tmp/demo && tmp/demo`.
 | `pop()` | Takes the first entry out and returns it, or returns none if the queue is empty. | Amortised logarithmic |
 | `reprioritise(key, priority)` | Raises or lowers a priority. The entry keeps its arrival. Fails with `:unknown_key` if the key isn't there. | Amortised logarithmic |
 | `add_or_update(key, priority, payload)` | Adds an entry, or replaces the priority and payload of one that's there, which keeps its arrival. | Amortised logarithmic |
-| `change_key(key, new_key)` | Gives an entry a new key, and frees the old one. The entry keeps its priority, payload and arrival. Fails with `:unknown_key` if `key` isn't there, or else with `:duplicate_key` if another entry has `new_key`. Giving an entry its own key changes nothing. | Amortised constant |
+| `change_key(key, new_key)` | Gives an entry a new key, and frees the old one. The entry keeps its priority, payload and arrival. Fails with `:unknown_key` if `key` isn't there, or else with `:duplicate_key` if another entry has `new_key`. Giving an entry its own key changes nothing. | Amortised logarithmic |
 | `cancel(key)` | Takes a key's entry out and returns it, or returns none if it isn't there. Adding it again is a new arrival. | Amortised logarithmic |
 | `get(key)`, `has(key)` | Shows a key's entry, or says whether there is one. | A hash lookup |
 | `size()`, `is_empty()` | Says how many entries there are, or whether there are none. | Constant |
@@ -101,8 +101,8 @@ With 100,000 waiting, and text keys and payloads, bench/line.stet measured these
 | `reprioritise_all` | 3 to 6 ms |
 | `cancel_where` | 2 to 4 ms, and 0.3 to 0.5 µs for each entry that it takes out |
 
-`change_key` took about 0.3 µs with 100,000 short text keys, and 0.4 µs with a million. It also copies
-and hashes one other entry's key, so a very long key can slow the changes of others.
+`change_key` took about 0.4 µs with 100,000 short text keys, and 0.6 µs with a million. The lengths of
+the other entries' keys make no difference.
 
 **A number makes the fastest priority.** A `pop` compares all the priorities in one group, which for
 Ints takes a few vector instructions. With a thousand entries, Text priorities took four or five
@@ -182,13 +182,14 @@ The claims are in keyedqueue.stet, and those about several calls are in proved.s
 
 - **The times.** tests/costs.tests counts all the work in long runs of the queue's calls, with up to
   16,384 Int entries and five patterns of priorities. `peek`, `add`, the lookups and `size` have a
-  constant limit, and so does `change_key`, which is counted with one pattern since it reads no
-  priority. The calls that take, cancel or reprioritise have a logarithmic limit. A queue that
-  goes up and down by four entries or fewer doesn't keep regrouping, and one that does keep regrouping
-  has a logarithmic limit too. The calls on the whole line have the limits in the table, and `peek`,
-  `add` and `pop` are counted after them too. pairing_heap.tests limits the nodes that the heap visits.
-  test/million.stet and test/million_line.stet run a million entries through the built code, and
+  constant limit. The calls that take, cancel, reprioritise or change a key have a logarithmic limit. A
+  queue that goes up and down by four entries or fewer doesn't keep regrouping, and one that does keep
+  regrouping has a logarithmic limit too. The calls on the whole line have the limits in the table, and
+  `peek`, `add` and `pop` are counted after them too. pairing_heap.tests limits the nodes that the heap
+  visits. test/million.stet and test/million_line.stet run a million entries through the built code, and
   test/board.stet checks that a board of ten is at least ten times quicker than a copy.
+- **That other entries' long keys cost `change_key` nothing.** test/long_key.stet times it, and
+  tests/long_keys.tests compares what it allocates.
 - **Memory.** tests/memory.tests checks that a queue which is filled again allocates nothing more, that
   the calls which lend entries copy nothing, and that `change_key` copies no priority or payload.
   tests/line.tests checks that `cancel_where` and `change_key` run no payload's cleanup.

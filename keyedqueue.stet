@@ -236,8 +236,8 @@ pub inline fn KeyedQueue.add_or_update(edit self, key: K, take priority: P, take
   }
 }
 
-// Gives a key's entry a new key, in amortised constant time. The entry keeps its priority, payload
-// and arrival. It's refused with `:unknown_key` if `key` isn't in the queue, or else with
+// Gives a key's entry a new key, in amortised logarithmic time. The entry keeps its priority,
+// payload and arrival. It's refused with `:unknown_key` if `key` isn't in the queue, or else with
 // `:duplicate_key` if another entry has `new_key`.
 pub fn KeyedQueue.change_key(edit self, key: K, new_key: K) fails Refusal {
   from new_key
@@ -257,10 +257,12 @@ pub fn KeyedQueue.change_key(edit self, key: K, new_key: K) fails Refusal {
   if new_key == key { return }
   if @has(new_key) { fail :duplicate_key }
 
-  // A Map can't change a key in place. The first swap exchanges this entry with the last, and the
-  // second exchanges them back, so both still match their positions in the ranking.
-  swap_with_last(edit @payloads, at, new_key)
-  swap_with_last(edit @payloads, at, copy @payloads.key_at(at))
+  // A Map can't change a key in place, so the entry goes to the end, and the ranking follows it.
+  // Moving it back would mean copying and hashing another entry's key, however long that is.
+  stored_key = copy @payloads.key_at(at)  // With `key`, the queue would keep a borrow of it.
+  payload = @payloads.swap_remove(stored_key) else panic("a key that was just read is in the map")
+  @payloads[new_key] = payload
+  @ranking.move_to_end(at)
 }
 
 // Takes the first entry out of the queue, in amortised logarithmic time.
@@ -461,13 +463,6 @@ fn KeyedQueue.view_at(self, at: u32) -> EntryView<K, P, V> {
     priority: @ranking.priority_at(at),
     payload: @payloads.value_at(at),
   }
-}
-
-// Moves the value at `at` to the end of the map, under `new_key`. The last entry takes its place.
-inline fn swap_with_last<K: Key + Copy, V>(edit map: Map<K, V>, at: u32, take new_key: K) {
-  key = copy map.key_at(at)
-  value = map.swap_remove(key) else panic("a key that was just read is in the map")
-  _ = map.put(new_key, value)
 }
 
 // A Map's table doubles at each power of two, and slows down as it gets close to one. This has a

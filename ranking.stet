@@ -318,6 +318,22 @@ internal inline fn Ranking.remove(edit self, at: u32) -> P {
   take moving.priority
 }
 
+// Moves an entry to the end of the list, with its priority and arrival. The last takes its place.
+internal fn Ranking.move_to_end(edit self, at: u32) {
+  proved require at < @size()
+  claim never panics
+  claim @size() == (old self).size()
+  claim every other in 0..@size() {
+    last = @size() - 1
+    was_at = if other == last { Int(at) } else if other == at { last } else { other }
+    identical(@rank_at(other), (old self).rank_at(was_at))
+  }
+
+  arrival = @arrival_at(at)
+  priority = @remove(at)
+  @ungrouped.push(Rank { priority, arrival })
+}
+
 // Swaps an entry's priority with `priority`, and sets its arrival if one is given. In a group, the
 // heap only has work to do if the entry was the leader or becomes it.
 inline fn Ranking.update(edit self, at: u32, edit priority: P, arrival: Int?) {

@@ -4,7 +4,7 @@ import random
 type Priority = Int where 0 <= it <= 5
 
 // A u8 picks one of the entries.
-type Step<N> = push(N) | remove_first | remove(u8) | set_priority(u8, N)
+type Step<N> = push(N) | remove_first | remove(u8) | set_priority(u8, N) | move_to_end(u8)
 
 // Each entry's priority and arrival, in the list's order.
 fn pairs_in(ranking: Ranking<Int>) -> List<(Int, Int)> {
@@ -41,6 +41,11 @@ fn take_step(edit ranking: Ranking<Int>, edit pairs: List<(Int, Int)>, step: Ste
       ranking.set_priority(at, priority)
       pairs[at].0 = priority
     }
+    :move_to_end(pick) => if not pairs.is_empty() {
+      at = u32(Int(pick) % pairs.size)
+      ranking.move_to_end(at)
+      pairs.swap(at, pairs.size - 1)
+    }
   }
 
   expect ranking.first().map(at => Int(at)) == pairs.find_min_by(pair => pair)
@@ -53,6 +58,7 @@ fn widened(step: Step<Priority>) -> Step<Int> {
     :remove_first => :remove_first
     :remove(pick) => :remove(pick)
     :set_priority(pick, priority) => :set_priority(pick, priority)
+    :move_to_end(pick) => :move_to_end(pick)
   }
 }
 
@@ -96,4 +102,13 @@ test "an entry at any position can become the first, fall behind again and leave
   }
 
   take_step(edit ranking, edit pairs, :remove_first)
+}
+
+// Five removals leave no entry outside a group, and the sixth breaks one up.
+test "an entry at any position can move to the end" {
+  size = 2 * group_size + 5
+  var ranking = Ranking<Int>.new(), pairs = List<(Int, Int)>()
+  for number in 0..size { take_step(edit ranking, edit pairs, :push(number * 7 % 5)) }
+  for _ in 0..each(0..=6) { take_step(edit ranking, edit pairs, :remove_first) }
+  take_step(edit ranking, edit pairs, :move_to_end(u8(each(0..size))))
 }

@@ -131,9 +131,11 @@ test "reprioritising or updating takes logarithmic work for each call" {
 }
 
 // Every key changes four times, each time to one that the Map has never held.
-test "changing a key takes the same work at any size" {
-  (size, target) = (1 << each(log_sizes), each(Target.all))
-  expect stays_within(210, Load.new(size, :scattered), 4 * size, (edit load, number) => {
+test "changing a key takes logarithmic work for each call" {
+  (log_size, target) = (each(log_sizes), each(Target.all))
+  size = 1 << log_size
+  start = Load.new(size, each(Pattern.all))
+  expect stays_within(950 + 30 * log_size, start, 4 * size, (edit load, number) => {
     added = if target is :first { 0 } else { number / size * size }
     key = target.key(load.queue, size, number % size) + added
     load.queue.change_key(key, key + size) catch _ { panic("{key} can be changed") }
