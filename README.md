@@ -72,6 +72,8 @@ lend them, with no copy, and so do the two calls that show entries to a function
 - **An occasional call is slow.** The first `pop` after a million `add`s may visit every group.
 - **Memory** is reused as entries leave, and is freed when the queue is dropped. Like a Map, a queue
   holds up to 2^32 - 1 entries.
+- **A copy costs as much as the queue at its fullest,** however few entries are left. Restoring from
+  `by_arrival()` gives a small one, so do that before you keep many copies, as for undo.
 
 ## Speed
 
@@ -191,8 +193,9 @@ The claims are in keyedqueue.stet, and those about several calls are in proved.s
 - **That other entries' long keys cost `change_key` nothing.** test/long_key.stet times it, and
   tests/long_keys.tests compares what it allocates.
 - **Memory.** tests/memory.tests checks that a queue which is filled again allocates nothing more, that
-  the calls which lend entries copy nothing, and that `change_key` copies no priority or payload.
-  tests/line.tests checks that `cancel_where` and `change_key` run no payload's cleanup.
+  the calls which lend entries copy nothing, that `change_key` copies no priority or payload, and that
+  a copy of a restored queue is small. tests/line.tests checks that `cancel_where` and `change_key` run
+  no payload's cleanup.
 - **What a function that counts does to a queue,** whether it's restored or not, in tests/asking.tests.
 - **Other types.** tests/model.tests compares runs of calls with a plain sorted list, on queues that
   are large enough to use the heap. It adds tuple and record keys, tuples that hold floats, borrowed
