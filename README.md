@@ -70,8 +70,10 @@ lend them, with no copy, and so do the two calls that show entries to a function
 - **Your function** is asked exactly once about each entry, earliest arrival first, before anything
   changes. So it can count, and still gives a restored queue the same answers. It can't fail.
 - **An occasional call is slow.** The first `pop` after a million `add`s may visit every group.
-- **Memory** is reused as entries leave, and is freed when the queue is dropped. Like a Map, a queue
-  holds up to 2^32 - 1 entries.
+- **A queue holds up to 2^32 - 1 entries,** like a Map. Built as a script (`--js`) and run on node, it
+  holds up to 2^24, which is 16,777,216, and adding one more stops the program with "ran out of memory".
+  There, if entries keep leaving and arriving, that can happen with just over eight million waiting.
+- **Memory** is reused as entries leave, and is freed when the queue is dropped.
 - **A copy costs as much as the queue at its fullest,** however few entries are left. Restoring from
   `by_arrival()` gives a small one, so do that before you keep many copies, as for undo.
 
@@ -178,7 +180,7 @@ The claims are in keyedqueue.stet, and those about several calls are in proved.s
   that count. That each answer of such a function goes to the right entry is only tested.
 - They take std's claims about Map, List, Heap and sorting as given.
 - They say nothing about time, memory or a payload's cleanup. Running out of memory stops the program,
-  and so does adding to a queue that has 2^32 - 1 entries.
+  and so does adding to a queue that's full.
 
 ## What's only tested
 
