@@ -1,9 +1,9 @@
 # Notes
 
 ## Open questions
-- What should changing a key do if another waiting entry has the new key, as when a patient turns out
-  to be in the line twice? The ticket doesn't say. It's refused with `:duplicate_key`, and both entries
-  stay as they were, since replacing or merging would lose one (rules 2 and 3).
+- Should rule 13 cover arrays of floats that are nested three deep, such as `[[[F64; 2]; 2]; 2]`? Stet
+  can't prove that their `<` is transitive. The queue could assume that law for every type, but then
+  less would be proved. It doesn't, so a program with those priorities and a claim can't be released.
 
 ## Rules that must always hold
 1. Entries leave exactly as they would from a list sorted by priority and then by arrival.
