@@ -325,6 +325,10 @@ pub fn KeyedQueue.cancel_where(
   }
 
   leaves = @ask_about_each(matches)
+  prove every at in 0..@payloads.size {
+    before.get(@payloads.key_at(at)) is some(view) and leaves[at] == matches(view)
+  }
+
   prove every key: K {
     (before.get(key) is some(view) and matches(view)) == before.is_marked(key, leaves, 0)
   }
@@ -426,18 +430,20 @@ inline fn KeyedQueue.ask_about_each<K, P, V, Answer: Owned>(
     answers[at] = some(ask(@view_at(at)))
   }
 
+  // Every position was listed, so each has its answer.
+  prove every at in 0..@size() { identical(answers[at], some(ask(@view_at(u32(at))))) }
   values_of(answers)
 }
 
 fn values_of<T: Owned>(take answers: List<T?>) -> List<T> {
+  require answers.all(answer => answer is not none)
+  claim never panics
   claim result.size == (old answers).size
   claim every at in 0..result.size { identical(some(result[at]), (old answers)[at]) }
 
   var values = List<T>()
   values.reserve(answers.size)
-  for answer in take answers {
-    values.push(answer else panic("every entry was asked about"))
-  }
+  for answer in take answers { values.push(answer else panic("none is missing")) }
 
   values
 }

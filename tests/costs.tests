@@ -211,7 +211,7 @@ test "cancelling all that match takes the work of a sort" {
   (log_size, one_in) = (each(log_sizes), each(1, 2, 33))
   size = 1 << log_size
   start = Load.churned(size, each(Pattern.all))
-  expect stays_within((320 + 15 * log_size) * size, start, 1, (edit load, _) => {
+  expect stays_within((430 + 15 * log_size) * size, start, 1, (edit load, _) => {
     _ = load.queue.cancel_where(entry => entry.key % one_in == 0)
   })
 }

@@ -29,6 +29,7 @@ case $calls in
   if queue.pop() is some(entry) { Console.print(entry.key) }
   if queue.cancel("Dev") is some(entry) { Console.print(entry.key) }
   for entry in queue.cancel_where(view => view.payload == "rash") { Console.print(entry.key) }
+  _ = queue.cancel_where(view => view.key[view.key.size - 1] == 0)  // Its index has a guard.
   var asked = 0
   queue.reprioritise_all(_ => {
     asked += 1
