@@ -69,6 +69,8 @@ pub inline fn Ranking.first(self) -> u32? {
   claim if result is some(at) { @is_first(at) } else { @size() == 0 }
 
   group = @heap.first()
+
+  // The heap's first is ahead of every entry that's in a group, which leaves just the ungrouped.
   proof if group is some(top) { first_node_precedes_the_groups(@layout(), top) }
   if @ungrouped.first() is some(at) {
     if group is not some(top) or @ungrouped.ranks[at].comes_before(@heap.ranks[top]) {
@@ -384,6 +386,8 @@ inline fn Ranking.update(edit self, at: u32, edit priority: P, arrival: Int?) {
   place = place_in_rows(group, member, leader)
   swap(edit @rows.priorities[place], edit priority)
   if arrival is some(given) { @rows.arrivals[place] = given }
+
+  // If the entry is now ahead of its leader, it's ahead of the whole group.
   proof leads_or_follows(before, group, @rows.rank_at(place))
   if @rows.comes_before(place, @heap.ranks[group]) {
     @heap.lower_rank(group, (edit rank) => {
@@ -457,6 +461,8 @@ inline fn choose_leader<P: Ordered + Owned>(
   claim if have_one_order(rows.row(group) + [rank]) { leads(rank, rows, group) }
 
   member = Member(rows.first_in(group))
+
+  // Some callers' priorities need this step, though ours don't (slow/list_priorities.sh).
   proof if have_one_order(rows.row(group) + [rank]) { one_of_two_leads(rank, rows, group, member) }
   if not rows.comes_before(group * row_size + member, rank) { return last_member }
 

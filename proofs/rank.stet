@@ -19,8 +19,8 @@ pub proof fn priority_goes_first<P: Ordered + Owned>(a: Rank<P>, b: Rank<P>) {
   claim a.precedes(b)
     == (a.priority < b.priority or (a.priority == b.priority and a.arrival < b.arrival))
 
-  unfold a.precedes(b)
-  two_priorities_compare(a.priority, b.priority)
+  unfold a.precedes(b)  // The other laws go through this one, and leave `precedes` closed.
+  two_priorities_compare(a.priority, b.priority)  // A lower priority is never an equal one too.
 }
 
 proof fn order_is_transitive<P: Ordered + Owned>(a: Rank<P>, b: Rank<P>, c: Rank<P>) {

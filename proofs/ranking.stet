@@ -263,10 +263,12 @@ proof fn earliest_candidate_is_next<P: Ordered + Owned>(
     if times_in(views, at) > 0 { not ranking.is_ahead(at, next.at) }
   }
 
+  // If an entry is ahead of `next`, so is its leader.
   prove every at in 0..ranking.size() {
     if ranking.is_ahead(at, next.at) { ranking.is_ahead(ranking.front_of(at), next.at) }
   }
 
+  // Neither can be a candidate, so both are listed.
   prove every at in 0..ranking.size() { ranking.is_ahead(at, next.at) == is_listed(listed, at) }
 }
 
