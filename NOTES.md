@@ -1,9 +1,9 @@
 # Notes
 
 ## Open questions
-- Should rule 13 cover arrays of floats that are nested three deep, such as `[[[F64; 2]; 2]; 2]`? Stet
-  can't prove that their `<` is transitive. The queue could assume that law for every type, but then
-  less would be proved. It doesn't, so a program with those priorities and a claim can't be released.
+- Rule 13 isn't met for some arrays of arrays of floats, such as `[[F64; 3]; 3]`, since a release can't
+  prove that their `<` is an order. Should the queue assume that of every type? Less would be proved, so
+  it doesn't, and a program with those priorities and a claim can't be released.
 
 ## Rules that must always hold
 1. Entries leave exactly as they would from a list sorted by priority and then by arrival.

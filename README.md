@@ -171,9 +171,9 @@ The claims are in keyedqueue.stet, and those about several calls are in proved.s
 - **Your release may prove them again.** If your program has a claim, even one that isn't about the
   queue, Stet proves some of the queue's claims for your types. That works for priorities that are or
   hold lists or arrays, and test/list_priorities.sh and slow/list_priorities.sh release such programs.
-  It does need Stet to prove that your type's `<` is an order. The one kind of type for which that's
-  known to fail is an array of floats nested three deep, such as `[[[F64; 2]; 2]; 2]`. A flat array of
-  the same numbers sorts the same way, and releases.
+  It does need Stet to prove that your type's `<` is an order, and that's known to fail for some arrays
+  of arrays of floats: `[[F64; 3]; 3]` and `[[[F64; 2]; 2]; 2]`. A flat array of the same numbers sorts
+  the same way, and the flat arrays that were tried all release.
 - **They're for particular functions.** `cancel_where` is proved with a function that looks the key up
   in any Set, and `reprioritise_all` with one that looks it up in any Map. Those stand for any
   function that goes only by the entry that it's shown. The order of asking is proved with functions

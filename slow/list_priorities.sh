@@ -18,4 +18,6 @@ $release every_call '(Int, List<Text>, F64, [F64; 2], Text)' \
   '(2, [], 0.0, [0.0, 0.0], "")' '(1, [], 0.0, [0.0, 0.0], "")'
 $release every_call 'List<[F64; 2]>' '[[2.0, 1.0]]' '[]'
 $release every_call '(List<F64>, List<F64>)' '([2.0], [])' '([1.0], [])'
+
+# This one still fails, at the first two laws in proofs/rank.stet. See the question in NOTES.md.
 $release every_call '[[F64; 3]; 3]' '[[2.0; 3]; 3]' '[[1.0; 3]; 3]'
