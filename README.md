@@ -184,22 +184,22 @@ The claims are in keyedqueue.stet, and those about several calls are in proved.s
 
 ## What's only tested
 
-- **The times.** tests/costs.tests counts all the work in long runs of the queue's calls, with up to
+- **The times.** test/costs.tests counts all the work in long runs of the queue's calls, with up to
   16,384 Int entries and five patterns of priorities. `peek`, `add`, the lookups and `size` have a
   constant limit. The calls that take, cancel, reprioritise or change a key have a logarithmic limit. A
   queue that goes up and down by four entries or fewer doesn't keep regrouping, and one that does keep
   regrouping has a logarithmic limit too. The calls on the whole line have the limits in the table, and
   `peek`, `add` and `pop` are counted after them too. pairing_heap.tests limits the nodes that the heap
-  visits. test/million.stet and test/million_line.stet run a million entries through the built code, and
-  test/board.stet checks that a board of ten is at least ten times quicker than a copy.
-- **That other entries' long keys cost `change_key` nothing.** test/long_key.stet times it, and
-  tests/long_keys.tests compares what it allocates.
-- **Memory.** tests/memory.tests checks that a queue which is filled again allocates nothing more, that
+  visits. test/million_one_entry.stet and test/million_whole_line.stet run a million entries through the built code, and
+  test/first_entries_speed.stet checks that a board of ten is at least ten times quicker than a copy.
+- **That other entries' long keys cost `change_key` nothing.** test/change_key_speed.stet times it, and
+  test/long_keys.tests compares what it allocates.
+- **Memory.** test/memory.tests checks that a queue which is filled again allocates nothing more, that
   the calls which lend entries copy nothing, that `change_key` copies no priority or payload, and that
-  a copy of a restored queue is small. tests/line.tests checks that `cancel_where` and `change_key` run
+  a copy of a restored queue is small. test/whole_line.tests checks that `cancel_where` and `change_key` run
   no payload's cleanup.
-- **What a function that counts does to a queue,** whether it's restored or not, in tests/asking.tests.
-- **Other types.** tests/model.tests compares runs of calls with a plain sorted list, on queues that
+- **What a function that counts does to a queue,** whether it's restored or not, in test/asking.tests.
+- **Other types.** test/model.tests compares runs of calls with a plain sorted list, on queues that
   are large enough to use the heap. It adds tuple and record keys, tuples that hold floats, borrowed
   keys and payloads, and payloads that can't be copied.
 - **The words of a refusal's message.**

@@ -1,4 +1,4 @@
-// Each rule on a small example, using only what a user of the package can see.
+// The calls on one entry, on small examples, using only what a user of the package can see.
 import keyedqueue { Entry, KeyedQueue, Refusal }
 
 fn queue_of(entries: [(Str, Int)]) -> KeyedQueue<Text, Int, Text> {

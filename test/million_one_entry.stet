@@ -1,6 +1,6 @@
-// Runs a million entries through each call that changes the queue, and compares the order that they
-// leave in with a sort. They make 30,000 groups. Rising priorities give one node all the others as
-// children, and falling ones make one long chain.
+// Runs a million entries through add, reprioritise, add_or_update, cancel and pop, and compares the
+// order that they leave in with a sort. They make 30,000 groups. Rising priorities give one node
+// all the others as children, and falling ones make one long chain.
 import keyedqueue { KeyedQueue }
 import random
 
