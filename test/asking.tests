@@ -1,56 +1,33 @@
 // A user's function is asked about entries by arrival, so one that counts gets the same answers
 // from a restored queue as from the original.
 import keyedqueue { KeyedQueue }
+import ./helpers/queues { Desk, desk_of, five_waiting, names, original_or_restored, take_all }
 
-type Desk = KeyedQueue<Text, Int, ()>
-
-// Runs the rest of the test on the original, and again on a queue that's restored from it.
-fn original_or_restored<K: Key + Copy + Owned>(
-  take original: KeyedQueue<K, Int, ()>,
-) -> KeyedQueue<K, Int, ()> {
-  if each(true, false) { return original }
-
-  var restored = KeyedQueue<K, Int, ()>.new()
-  for entry in original.by_arrival() { restored.add(entry.key, entry.priority, ()) }
-  restored
-}
-
-// Cancels with a function that says yes the first `count` times, and returns the keys.
-fn send_away(edit desk: Desk, count: Int) -> List<Text> {
+// Cancels with a function that says yes the first `count` times, and returns the names.
+fn send_away(edit desk: Desk, count: Int) -> Text {
   var asked = 0
   cancelled = desk.cancel_where(_ => {
     asked += 1
     asked <= count
   })
 
-  cancelled.map(entry => copy entry.key)
-}
-
-fn take_all(edit desk: Desk) -> List<Text> {
-  var taken = List<Text>()
-  while desk.pop() is some(entry) { taken.push(entry.key) }
-  taken
+  names(cancelled)
 }
 
 test "a function that says yes once sends away the earliest arrival" {
-  var desk = Desk.new()
-  for name in ["Ada", "Ben", "Cho"] { desk.add(name, 1, ()) }
+  var desk = desk_of([("Ada", 1), ("Ben", 1), ("Cho", 1)])
   expect desk.pop()?.key == "Ada"
 
   desk = original_or_restored(desk)
-  expect send_away(edit desk, 1) == ["Ben"]
-  expect take_all(edit desk) == ["Cho"]
+  expect send_away(edit desk, 1) == "Ben"
+  expect names(take_all(edit desk)) == "Cho"
 }
 
 // By arrival, these are Zoe at 2, Cho at 0, Dev at 1, Eve at 2 and Ada at 1.
 fn busy_desk() -> Desk {
-  var desk = Desk.new()
-  for (name, priority) in [("Ada", 3), ("Ben", 2), ("Cho", 3), ("Dev", 1), ("Eve", 2)] {
-    desk.add(name, priority, ())
-  }
-
+  var desk = five_waiting()
   _ = desk.cancel("Ada")
-  desk.add("Ada", 1, ())
+  desk.add("Ada", 1, "new")
   desk.change_key("Ben", "Zoe")
   desk.reprioritise("Cho", 0)
   desk
@@ -64,13 +41,13 @@ test "reprioritising all asks by arrival, whatever has happened to the entries" 
   })
 
   expect asked == ["Zoe", "Cho", "Dev", "Eve", "Ada"]
-  expect take_all(edit desk) == ["Ada", "Eve", "Dev", "Cho", "Zoe"]
+  expect names(take_all(edit desk)) == "Ada Eve Dev Cho Zoe"
 }
 
 test "cancelling asks by arrival, and hands entries back in the order that they would have left" {
   var desk = original_or_restored(busy_desk())
-  expect send_away(edit desk, 3) == ["Cho", "Dev", "Zoe"]
-  expect take_all(edit desk) == ["Ada", "Eve"]
+  expect send_away(edit desk, 3) == "Cho Dev Zoe"
+  expect names(take_all(edit desk)) == "Ada Eve"
 }
 
 test "a function that says yes every 200th time counts by arrival" {

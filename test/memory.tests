@@ -2,6 +2,7 @@
 import keyedqueue { KeyedQueue }
 import random
 import sim
+import ./helpers/queues { restore, take_all }
 
 // Adds `size` entries with keys from `first_key` on, moves and cancels some, and takes the rest.
 fn fill_and_empty(edit queue: KeyedQueue<Int, Int, Int>, first_key: Int, size: Int) {
@@ -77,22 +78,20 @@ test "listing entries copies no key, priority or payload, and finding a place al
 
 // What a copy allocates, and the keys that it then gives.
 fn copy_and_empty(queue: KeyedQueue<Int, Int, Int>) -> (Int, List<Int>) {
-  var copied = KeyedQueue<Int, Int, Int>.new(), keys = List<Int>()
+  var copied = KeyedQueue<Int, Int, Int>.new()
   allocated = sim.bytes_allocated(() => { copied = copy queue })
-  while copied.pop() is some(entry) { keys.push(entry.key) }
-  (allocated, keys)
+  (allocated, take_all(edit copied).map(entry => entry.key))
 }
 
 test "a copy of a restored queue is small, however full the original has been" {
   set_time_limit(120s)
   size = 1_000_000
-  var original = KeyedQueue<Int, Int, Int>.new(), restored = copy original, small = copy original
+  var original = KeyedQueue<Int, Int, Int>.new(), small = copy original
   for key in 0..size { original.add(key, key, 0) }
   while original.size() > 10 { _ = original.pop() }
-  for entry in original.by_arrival() { restored.add(entry.key, entry.priority, entry.payload) }
   for key in size - 10..size { small.add(key, key, 0) }
 
-  (allocated, keys) = copy_and_empty(restored)
+  (allocated, keys) = copy_and_empty(restore(original))
   expect 0 < allocated <= copy_and_empty(small).0
   expect keys == List.filled_by(10, number => 999_990 + number)
 }

@@ -1,106 +1,95 @@
 // The calls on one entry, on small examples, using only what a user of the package can see.
 import keyedqueue { Entry, KeyedQueue, Refusal }
-
-fn queue_of(entries: [(Str, Int)]) -> KeyedQueue<Text, Int, Text> {
-  var queue = KeyedQueue<Text, Int, Text>.new()
-  for (key, priority) in entries { queue.add(key, priority, "{key}'s payload") }
-  queue
-}
-
-fn leaving_order<P: Ordered + Owned, V: Owned>(take queue: KeyedQueue<Text, P, V>) -> Text {
-  var rest = queue, keys = List<Text>()
-  while rest.pop() is some(entry) { keys.push(entry.key) }
-  keys.join(" ")
-}
+import ./helpers/queues { desk_of, names, take_all }
 
 test "an empty queue has nothing to peek at or take" {
-  var queue = queue_of([])
+  var queue = desk_of([])
   expect queue.is_empty() and queue.size() == 0
   expect queue.peek() is none and queue.pop() is none
 }
 
 test "entries leave by priority, and ties by arrival" {
-  expect leaving_order(queue_of([("d", 2), ("c", 1), ("b", 2), ("a", 1)])) == "c a d b"
+  var queue = desk_of([("d", 2), ("c", 1), ("b", 2), ("a", 1)])
+  expect names(take_all(edit queue)) == "c a d b"
 }
 
 test "peek shows the entry that pop then takes" {
-  var queue = queue_of([("a", 2), ("b", 1)])
+  var queue = desk_of([("a", 2), ("b", 1)])
   first = try queue.peek()
-  expect first.key == "b" and first.priority == 1 and first.payload == "b's payload"
+  expect first.key == "b" and first.priority == 1 and first.payload == "b's notes"
   expect queue.size() == 2
-  expect queue.pop() == Entry<Text, Int, Text> { key: "b", priority: 1, payload: "b's payload" }
+  expect queue.pop() == Entry<Text, Int, Text> { key: "b", priority: 1, payload: "b's notes" }
   expect queue.size() == 1
 }
 
 test "a key that's already there is refused, and keeps its priority, payload and arrival" {
-  var queue = queue_of([("a", 1), ("b", 1)])
+  var queue = desk_of([("a", 1), ("b", 1)])
   expect queue.add("a", 0, "other") fails :duplicate_key
   expect queue.add("b", 0, "other") fails :duplicate_key
-  expect queue.pop() == Entry<Text, Int, Text> { key: "a", priority: 1, payload: "a's payload" }
-  expect leaving_order(queue) == "b"
+  expect queue.pop() == Entry<Text, Int, Text> { key: "a", priority: 1, payload: "a's notes" }
+  expect names(take_all(edit queue)) == "b"
 }
 
 test "an entry can be looked up by its key until it leaves" {
-  var queue = queue_of([("a", 1), ("b", 2)])
+  var queue = desk_of([("a", 1), ("b", 2)])
   found = try queue.get("b")
-  expect found.key == "b" and found.priority == 2 and found.payload == "b's payload"
+  expect found.key == "b" and found.priority == 2 and found.payload == "b's notes"
   _ = queue.pop()
   expect queue.has("b") and not queue.has("a") and queue.get("a") is none
 }
 
 test "cancelling returns the entry once, and leaves the others in order" {
-  var queue = queue_of([("a", 1), ("b", 2), ("c", 3)])
-  expect queue.cancel("b")
-    == Entry<Text, Int, Text> { key: "b", priority: 2, payload: "b's payload" }
+  var queue = desk_of([("a", 1), ("b", 2), ("c", 3)])
+  expect queue.cancel("b") == Entry<Text, Int, Text> { key: "b", priority: 2, payload: "b's notes" }
   expect queue.cancel("b") is none
-  expect leaving_order(queue) == "a c"
+  expect names(take_all(edit queue)) == "a c"
 }
 
 test "cancelling and adding again is a new arrival" {
-  var queue = queue_of([("a", 1), ("b", 1), ("c", 1)])
+  var queue = desk_of([("a", 1), ("b", 1), ("c", 1)])
   entry = try queue.cancel("a")
   queue.add(entry.key, entry.priority, entry.payload)
-  expect leaving_order(queue) == "b c a"
+  expect names(take_all(edit queue)) == "b c a"
 }
 
 test "an entry that becomes more urgent keeps its arrival" {
-  var queue = queue_of([("a", 1), ("b", 9), ("c", 1)])
+  var queue = desk_of([("a", 1), ("b", 9), ("c", 1)])
   queue.reprioritise("b", 1)
-  expect leaving_order(queue) == "a b c"
+  expect names(take_all(edit queue)) == "a b c"
 }
 
 test "an entry that becomes less urgent keeps its arrival" {
-  var queue = queue_of([("a", 9), ("b", 1), ("c", 9)])
+  var queue = desk_of([("a", 9), ("b", 1), ("c", 9)])
   queue.reprioritise("b", 9)
-  expect leaving_order(queue) == "a b c"
+  expect names(take_all(edit queue)) == "a b c"
 }
 
 test "an entry that's moved away and back has its old place" {
-  var queue = queue_of([("a", 5), ("b", 5), ("c", 5)])
+  var queue = desk_of([("a", 5), ("b", 5), ("c", 5)])
   key = each("a", "b", "c")
   queue.reprioritise(key, each(0, 5, 9))
   queue.reprioritise(key, 5)
-  expect leaving_order(queue) == "a b c"
+  expect names(take_all(edit queue)) == "a b c"
 }
 
 test "a key that isn't there can't be reprioritised" {
-  var queue = queue_of([("a", 1), ("b", 2)])
+  var queue = desk_of([("a", 1), ("b", 2)])
   _ = queue.pop()
   expect queue.reprioritise("a", 0) fails :unknown_key
-  expect leaving_order(queue) == "b"
+  expect names(take_all(edit queue)) == "b"
 }
 
 test "add_or_update adds a new key, and updates an old one without changing its arrival" {
-  var queue = queue_of([("a", 9), ("b", 1)])
+  var queue = desk_of([("a", 9), ("b", 1)])
   queue.add_or_update("c", 1, "added")
   queue.add_or_update("a", 1, "updated")
   expect queue.pop() == Entry<Text, Int, Text> { key: "a", priority: 1, payload: "updated" }
-  expect leaving_order(queue) == "b c"
+  expect names(take_all(edit queue)) == "b c"
 }
 
 test "the lowest and highest Ints are priorities like any other" {
-  queue = queue_of([("a", Int.max_value()), ("b", 0), ("c", Int.min_value())])
-  expect leaving_order(queue) == "c b a"
+  var queue = desk_of([("a", Int.max_value()), ("b", 0), ("c", Int.min_value())])
+  expect names(take_all(edit queue)) == "c b a"
 }
 
 test "infinite priorities are ordered, and the two zeros tie" {
@@ -109,7 +98,7 @@ test "infinite priorities are ordered, and the two zeros tie" {
   queue.add("b", 0.0, ())
   queue.add("c", -0.0, ())
   queue.add("d", -F64.infinity(), ())
-  expect leaving_order(queue) == "d b c a"
+  expect names(take_all(edit queue)) == "d b c a"
 }
 
 test "NaN is refused, even inside a tuple" {

@@ -1,32 +1,7 @@
 // The calls that see or change the whole line, and changing a key, on small examples.
-import keyedqueue { EntryView, KeyedQueue }
-
-type Desk = KeyedQueue<Text, Int, Text>
-
-const patients: List<(Text, Int)> = [("Ada", 3), ("Ben", 2), ("Cho", 3), ("Dev", 1), ("Eve", 2)]
-
-fn five_waiting() -> Desk {
-  var desk = Desk.new()
-  for (name, priority) in patients { desk.add(name, priority, "{name}'s notes") }
-  desk
-}
-
-// Writes an entry as "Ada:3", followed by its payload if that isn't the one that it started with.
-fn describe<P: Shown>(name: Str, priority: P, payload: Str) -> Text {
-  "{name}:{priority}" + if payload == "{name}'s notes" { "" } else { "({payload})" }
-}
-
-fn shown<P: Shown>(views: [EntryView<Text, P, Text>]) -> Text {
-  views.map(view => describe(view.key, view.priority, view.payload)).join(" ")
-}
-
-fn take_all(edit desk: Desk) -> Text {
-  var taken = List<Text>()
-  while desk.pop() is some(entry) {
-    taken.push(describe(entry.key, entry.priority, entry.payload))
-  }
-
-  taken.join(" ")
+import keyedqueue { KeyedQueue }
+import ./helpers/queues {
+  Desk, described, five_waiting, original_or_restored, patients, shown, take_all,
 }
 
 test "the first entries are listed in the order that they would leave" {
@@ -34,7 +9,7 @@ test "the first entries are listed in the order that they would leave" {
   expect shown(desk.first_entries(3)) == "Dev:1 Ben:2 Eve:2"
   expect shown(desk.first_entries(each(5, 99, Int.max_value()))) == "Dev:1 Ben:2 Eve:2 Ada:3 Cho:3"
   expect desk.first_entries(each(0, -1, Int.min_value())).is_empty()
-  expect take_all(edit desk) == "Dev:1 Ben:2 Eve:2 Ada:3 Cho:3"
+  expect described(take_all(edit desk)) == "Dev:1 Ben:2 Eve:2 Ada:3 Cho:3"
 }
 
 test "a place in line is the number of entries ahead" {
@@ -43,7 +18,7 @@ test "a place in line is the number of entries ahead" {
   expect desk.place_in_line("Eve") == 2
   expect desk.place_in_line("Cho") == 4
   expect desk.place_in_line("Zed") is none
-  expect take_all(edit desk) == "Dev:1 Ben:2 Eve:2 Ada:3 Cho:3"
+  expect described(take_all(edit desk)) == "Dev:1 Ben:2 Eve:2 Ada:3 Cho:3"
 }
 
 test "the list by arrival has each entry's present priority and payload" {
@@ -57,24 +32,20 @@ test "the list by arrival has each entry's present priority and payload" {
 }
 
 test "a restored queue breaks later ties as the original does" {
-  var original = five_waiting(), restored = Desk.new()
-  for entry in original.by_arrival() { restored.add(entry.key, entry.priority, entry.payload) }
-
-  edit desk = if each(true, false) { original } else { restored }
+  var desk = original_or_restored(five_waiting())
   desk.reprioritise("Cho", 2)
   desk.add("Fay", 2, "Fay's notes")
-  expect take_all(edit desk) == "Dev:1 Ben:2 Cho:2 Eve:2 Fay:2 Ada:3"
+  expect described(take_all(edit desk)) == "Dev:1 Ben:2 Cho:2 Eve:2 Fay:2 Ada:3"
 }
 
 test "cancelling all that match hands them back in the order that they would have left" {
   var desk = five_waiting()
   cancelled = desk.cancel_where(entry => entry.priority >= 2 and entry.key != "Eve")
-  expect cancelled.map(entry => describe(entry.key, entry.priority, entry.payload))
-    == ["Ben:2", "Ada:3", "Cho:3"]
+  expect described(cancelled) == "Ben:2 Ada:3 Cho:3"
   expect desk.size() == 2
 
   desk.add("Ben", 2, "Ben's notes")
-  expect take_all(edit desk) == "Dev:1 Eve:2 Ben:2"
+  expect described(take_all(edit desk)) == "Dev:1 Eve:2 Ben:2"
 }
 
 port Beds {
@@ -105,7 +76,7 @@ test "after reprioritising all, new ties go by arrival and not by the earlier or
   desk.reprioritise_all(entry => max(entry.priority - 1, 1))
   expect shown(desk.first_entries(5)) == "Ben:1 Dev:1 Eve:1 Ada:2 Cho:2"
   desk.reprioritise_all(_ => 7)
-  expect take_all(edit desk) == "Ada:7 Ben:7 Cho:7 Dev:7 Eve:7"
+  expect described(take_all(edit desk)) == "Ada:7 Ben:7 Cho:7 Dev:7 Eve:7"
 }
 
 test "one NaN refuses every new priority, though each entry is still asked about" {
@@ -118,7 +89,7 @@ test "one NaN refuses every new priority, though each entry is still asked about
     if entry.key == unlucky { 0.0 / 0.0 } else { 0.0 }
   }) fails :unordered_priority
 
-  expect asked.sorted() == ["Ada", "Ben", "Cho", "Dev", "Eve"]
+  expect asked == ["Ada", "Ben", "Cho", "Dev", "Eve"]
   expect shown(desk.first_entries(5)) == "Dev:1 Ben:2 Eve:2 Ada:3 Cho:3"
 }
 
@@ -137,7 +108,7 @@ test "an entry with a new key keeps its priority, payload and place, and its old
   expect shown([try desk.get("Zoe")]) == "Zoe:2(Ben's notes)"
   expect not desk.has("Ben")
   expect desk.reprioritise("Ben", 1) fails :unknown_key
-  expect take_all(edit desk) == "Dev:1 Zoe:2(Ben's notes) Eve:2 Ada:3 Cho:3"
+  expect described(take_all(edit desk)) == "Dev:1 Zoe:2(Ben's notes) Eve:2 Ada:3 Cho:3"
 }
 
 test "the first entry and the newest can change keys, and one can change twice" {
@@ -175,17 +146,16 @@ test "an entry can't be given another's key until that one has left" {
 
   _ = desk.cancel("Ada")
   desk.change_key("Ben", "Ada")
-  expect take_all(edit desk) == "Dev:1 Ada:2(Ben's notes) Eve:2 Cho:3"
+  expect described(take_all(edit desk)) == "Dev:1 Ada:2(Ben's notes) Eve:2 Cho:3"
 }
 
 test "an entry with a new key keeps its turn in a restored queue" {
-  var original = five_waiting(), restored = Desk.new()
-  original.change_key("Cho", "Abe")
-  for entry in original.by_arrival() { restored.add(entry.key, entry.priority, entry.payload) }
+  var desk = five_waiting()
+  desk.change_key("Cho", "Abe")
 
-  edit desk = if each(true, false) { original } else { restored }
+  desk = original_or_restored(desk)
   desk.reprioritise_all(_ => 7)
-  expect take_all(edit desk) == "Ada:7 Ben:7 Abe:7(Cho's notes) Dev:7 Eve:7"
+  expect described(take_all(edit desk)) == "Ada:7 Ben:7 Abe:7(Cho's notes) Dev:7 Eve:7"
 }
 
 test "changing a key runs no payload's cleanup, even if it's refused" {
