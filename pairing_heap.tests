@@ -1,4 +1,5 @@
 import random
+import ./test/helpers/patterns { Pattern }
 
 fn PairingHeap.children(self, parent: u32) -> List<u32> {
   var children = List<u32>(), at = @links[parent].child
@@ -82,18 +83,6 @@ test "every step leaves one ordered tree, with each rank in its place" (
 
     expect is_well_formed(heap)
     expect heap.ranks == ranks
-  }
-}
-
-type Pattern = rising | falling | tied | zigzag | scattered
-
-fn Pattern.priority(self, time: Int, edit rng: random.Rng) -> Int {
-  match self {
-    :rising => time
-    :falling => -time
-    :tied => 0
-    :zigzag => if time % 2 == 0 { time } else { -time }
-    :scattered => rng.below(1_000_000)
   }
 }
 

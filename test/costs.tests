@@ -7,11 +7,9 @@ import keyedqueue { KeyedQueue }
 import random
 import sim
 import tasks
+import ./helpers/patterns { Pattern }
 
 type Queue = KeyedQueue<Int, Int, Int>
-
-// How the priorities go as time passes.
-type Pattern = rising | falling | tied | zigzag | scattered
 
 // A queue whose keys start as the numbers from 0 to `size`.
 type Load { queue: Queue, pattern: Pattern, rng: random.Rng, time: Int = 0 }
@@ -24,13 +22,7 @@ fn Load.new(size: Int, pattern: Pattern) -> Load {
 
 fn Load.next_priority(edit self) -> Int {
   @time += 1
-  match @pattern {
-    :rising => @time
-    :falling => -@time
-    :tied => 0
-    :zigzag => if @time % 2 == 0 { @time } else { -@time }
-    :scattered => @rng.below(1_000_000)
-  }
+  @pattern.priority(@time, edit @rng)
 }
 
 fn Load.add(edit self, key: Int) {
@@ -82,6 +74,13 @@ test "adding takes the same work at any size" {
   expect stays_within(190, start, size, (edit load, key) => load.add(key))
 }
 
+// Given each number from 0 to `size`, this picks each key once, far from the one before. The stride
+// is a prime, so it has no factor in common with the sizes here, and no key comes up twice.
+fn scattered_key(number: Int, size: Int) -> Int {
+  stride = 7919
+  number * stride % size
+}
+
 // Which entry a call is about.
 type Target = first | oldest | newest | scattered
 
@@ -91,7 +90,7 @@ fn Target.key(self, queue: Queue, size: Int, number: Int) -> Int {
     :first => (queue.peek() else panic("the queue isn't empty")).key
     :oldest => number
     :newest => size - 1 - number
-    :scattered => number * 7919 % size
+    :scattered => scattered_key(number, size)
   }
 }
 
@@ -183,7 +182,7 @@ test "a place in line takes one pass" {
   size = 1 << each(log_sizes)
   start = Load.new(size, each(Pattern.all))
   expect stays_within(11 * size, start, 16, (edit load, number) => {
-    _ = load.queue.place_in_line(number * 7919 % size)
+    _ = load.queue.place_in_line(scattered_key(number, size))
   })
 }
 
@@ -192,7 +191,7 @@ test "a place in line takes one pass" {
 fn Load.churned(size: Int, pattern: Pattern) -> Load {
   var load = Load.new(size, pattern)
   for number in 0..size by 3 {
-    key = number * 7919 % size
+    key = scattered_key(number, size)
     _ = load.queue.cancel(key)
     load.add(key)
   }
