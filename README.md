@@ -190,13 +190,13 @@ The claims are in keyedqueue.stet, and those about several calls are in proved.s
   queue that goes up and down by four entries or fewer doesn't keep regrouping, and one that does keep
   regrouping has a logarithmic limit too. The calls on the whole line have the limits in the table, and
   `peek`, `add` and `pop` are counted after them too. pairing_heap.tests limits the nodes that the heap
-  visits. test/million_one_entry.stet and test/million_whole_line.stet run a million entries through the built code, and
+  visits. The three test/million_*.stet scripts run a million entries through the built code, and
   test/first_entries_speed.stet checks that a board of ten is at least ten times quicker than a copy.
 - **That other entries' long keys cost `change_key` nothing.** test/change_key_speed.stet times it, and
-  test/long_keys.tests compares what it allocates.
+  test/change_key.tests compares what it allocates.
 - **Memory.** test/memory.tests checks that a queue which is filled again allocates nothing more, that
   the calls which lend entries copy nothing, that `change_key` copies no priority or payload, and that
-  a copy of a restored queue is small. test/whole_line.tests checks that `cancel_where` and `change_key` run
+  a copy of a restored queue is small. test/whole_line.tests and test/change_key.tests check that `cancel_where` and `change_key` run
   no payload's cleanup.
 - **What a function that counts does to a queue,** whether it's restored or not, in test/asking.tests.
 - **Other types.** test/model.tests compares runs of calls with a plain sorted list, on queues that

@@ -1,22 +1,15 @@
-// Runs a million entries through each call on the whole line, and through changes of key.
-import keyedqueue { EntryView, KeyedQueue }
+// Runs a million entries through each call on the whole line.
+import keyedqueue { KeyedQueue }
+import ./helpers/answers { check, keys_of }
 
 const size = 1_000_000
-
-data WrongAnswer { call: Text }
-
-fn check(call: Str, is_right: Bool) {
-  if not is_right { fail WrongAnswer { call } }
-}
-
-fn keys_of(views: [EntryView<Int, Int, Int>]) -> List<Int> { views.map(view => view.key) }
 
 // The keys with that parity, ordered by `priority_of` and then by arrival.
 fn expected_line(parity: Int, priority_of: fn(Int) -> Int) -> List<Int> {
   List.filled_by(size / 2, half => 2 * half + parity).sorted_by(priority_of)
 }
 
-fn manage_whole_line() {
+fn main() {
   var queue = KeyedQueue<Int, Int, Int>.new()
   for key in 0..size { queue.add(key, key % 5, -key) }
   check("first_entries", keys_of(queue.first_entries(3)) == [0, 5, 10])
@@ -43,34 +36,4 @@ fn manage_whole_line() {
   }
 
   check("pop", queue.is_empty())
-}
-
-fn new_key_of(key: Int) -> Int {
-  if key % 2 == 0 { key + size } else { key }
-}
-
-fn change_even_keys() {
-  var queue = KeyedQueue<Int, Int, Int>.new()
-  for key in 0..size { queue.add(key, key % 5, -key) }
-  for key in 0..size by 2 { queue.change_key(key, key + size) }
-
-  check("size", queue.size() == size)
-  check("first_entries", keys_of(queue.first_entries(3)) == [1_000_000, 5, 1_000_010])
-  check("place_in_line", queue.place_in_line(1) == 200_000)
-  check("place_in_line", queue.place_in_line(1_000_002) == 400_000)
-  check("place_in_line", queue.place_in_line(2) is none)
-
-  arrivals = keys_of(queue.by_arrival())
-  check("by_arrival", arrivals[..3] == [1_000_000, 1, 1_000_002])
-  check("by_arrival", arrivals == List.filled_by(size, new_key_of))
-
-  for key in List.filled_by(size, key => key).sorted_by(key => key % 5) {
-    entry = queue.pop() else fail WrongAnswer { call: "pop" }
-    check("pop", entry.key == new_key_of(key) and entry.payload == -key)
-  }
-}
-
-fn main() {
-  manage_whole_line()
-  change_even_keys()
 }

@@ -147,18 +147,6 @@ test "a key and a payload can borrow from the caller's text" {
   expect queue.pop() == Entry<Str, Int, Str> { key: "Ada", priority: 1, payload: "headache" }
 }
 
-test "a borrowed key can be changed, and only the new one is kept" {
-  sheet: Text = "Ada Ben Zoe"
-  var queue = KeyedQueue<Str, Int, ()>.new()
-  queue.add(sheet[..3], 1, ())
-  queue.add(sheet[4..7], 1, ())
-
-  var asked: Text = "Ada"
-  queue.change_key(asked, sheet[8..])
-  asked.clear()
-  expect queue.pop()?.key == "Zoe" and queue.pop()?.key == "Ben"
-}
-
 test "each refusal says what was wrong" {
   expect "{Refusal.duplicate_key}" == "the key is already in the queue"
   expect "{Refusal.unknown_key}" == "the key isn't in the queue"

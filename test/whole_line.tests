@@ -1,5 +1,6 @@
-// The calls that see or change the whole line, and changing a key, on small examples.
+// The calls that see or change the whole line, on small examples.
 import keyedqueue { KeyedQueue }
+import ./helpers/beds { Bed, released }
 import ./helpers/queues {
   Desk, described, five_waiting, original_or_restored, patients, shown, take_all,
 }
@@ -48,17 +49,9 @@ test "cancelling all that match hands them back in the order that they would hav
   expect described(take_all(edit desk)) == "Dev:1 Eve:2 Ben:2"
 }
 
-port Beds {
-  release(name: Str)
-}
-
-unique type Bed { name: Text } cleanup Beds.release(name)
-
-fn released() -> Text { Beds.release.calls.map(call => call.args.name).join(" ") }
-
 test "a payload that's cancelled with others isn't cleaned up until the caller drops it" {
   var desk = KeyedQueue<Text, Int, Bed>.new()
-  for (name, priority) in patients { desk.add(name, priority, Bed { name }) }
+  for (name, priority) in patients { desk.add(name, priority, Bed(name)) }
 
   cancelled = desk.cancel_where(entry => entry.priority >= 2 and entry.payload.name != "Eve")
   expect cancelled.map(entry => copy entry.payload.name) == ["Ben", "Ada", "Cho"]
@@ -67,7 +60,7 @@ test "a payload that's cancelled with others isn't cleaned up until the caller d
   _ = take cancelled
   expect released() == "Ben Ada Cho"
 
-  desk.add("Ben", 2, Bed { name: "Ben" })
+  desk.add("Ben", 2, Bed("Ben"))
   expect desk.first_entries(5).map(entry => copy entry.payload.name) == ["Dev", "Eve", "Ben"]
 }
 
@@ -99,76 +92,4 @@ test "an empty queue has no line" {
   expect desk.place_in_line("Ada") is none
   expect desk.cancel_where(_ => panic("there's nobody to ask about")).is_empty()
   expect desk.reprioritise_all(_ => panic("there's nobody to ask about")) succeeds
-}
-
-test "an entry with a new key keeps its priority, payload and place, and its old key is gone" {
-  var desk = five_waiting()
-  desk.change_key("Ben", "Zoe")
-  expect desk.size() == 5 and desk.place_in_line("Zoe") == 1
-  expect shown([try desk.get("Zoe")]) == "Zoe:2(Ben's notes)"
-  expect not desk.has("Ben")
-  expect desk.reprioritise("Ben", 1) fails :unknown_key
-  expect described(take_all(edit desk)) == "Dev:1 Zoe:2(Ben's notes) Eve:2 Ada:3 Cho:3"
-}
-
-test "the first entry and the newest can change keys, and one can change twice" {
-  var desk = five_waiting()
-  desk.change_key("Dev", "Fay")
-  expect shown([try desk.peek()]) == "Fay:1(Dev's notes)"
-
-  desk.change_key("Fay", "Gus")
-  desk.change_key("Eve", "Hal")
-  expect shown(desk.first_entries(9)) == "Gus:1(Dev's notes) Ben:2 Hal:2(Eve's notes) Ada:3 Cho:3"
-  expect shown(desk.by_arrival()) == "Ada:3 Ben:2 Cho:3 Gus:1(Dev's notes) Hal:2(Eve's notes)"
-}
-
-test "an entry with a new key keeps its arrival, and adding its old key is a new one" {
-  var desk = five_waiting()
-  desk.change_key("Ada", "Zoe")
-  desk.add("Ada", 2, "new")
-  desk.reprioritise("Zoe", 2)
-  expect shown(desk.first_entries(9)) == "Dev:1 Zoe:2(Ada's notes) Ben:2 Eve:2 Ada:2(new) Cho:3"
-}
-
-test "a key that isn't there can't be changed, and changing one to itself does nothing" {
-  var desk = five_waiting()
-  expect desk.change_key("Zed", each("Fay", "Zed", "Ada")) fails :unknown_key
-  expect desk.pop()?.key == "Dev"
-  expect desk.change_key("Dev", "Fay") fails :unknown_key
-  expect desk.change_key("Cho", "Cho") succeeds
-  expect shown(desk.first_entries(9)) == "Ben:2 Eve:2 Ada:3 Cho:3"
-}
-
-test "an entry can't be given another's key until that one has left" {
-  var desk = five_waiting()
-  expect desk.change_key("Ben", each("Ada", "Dev", "Eve")) fails :duplicate_key
-  expect shown(desk.by_arrival()) == "Ada:3 Ben:2 Cho:3 Dev:1 Eve:2"
-
-  _ = desk.cancel("Ada")
-  desk.change_key("Ben", "Ada")
-  expect described(take_all(edit desk)) == "Dev:1 Ada:2(Ben's notes) Eve:2 Cho:3"
-}
-
-test "an entry with a new key keeps its turn in a restored queue" {
-  var desk = five_waiting()
-  desk.change_key("Cho", "Abe")
-
-  desk = original_or_restored(desk)
-  desk.reprioritise_all(_ => 7)
-  expect described(take_all(edit desk)) == "Ada:7 Ben:7 Abe:7(Cho's notes) Dev:7 Eve:7"
-}
-
-test "changing a key runs no payload's cleanup, even if it's refused" {
-  var desk = KeyedQueue<Text, Int, Bed>.new()
-  for (name, priority) in patients { desk.add(name, priority, Bed { name }) }
-
-  expect desk.change_key("Ben", "Eve") fails :duplicate_key
-  desk.change_key("Ben", "Zoe")
-  expect desk.cancel("Ben") is none
-  cancelled = try desk.cancel("Zoe")
-  expect cancelled.key == "Zoe" and cancelled.priority == 2 and cancelled.payload.name == "Ben"
-  expect released() == ""
-
-  _ = take cancelled
-  expect released() == "Ben" and desk.size() == 4
 }
