@@ -34,6 +34,18 @@ test "an entry with a new key keeps its arrival, and adding its old key is a new
   expect shown(desk.first_entries(9)) == "Dev:1 Zoe:2(Ada's notes) Ben:2 Eve:2 Ada:2(new) Cho:3"
 }
 
+test "two entries can swap keys by way of a third, and keep their turns" {
+  var queue = KeyedQueue<Int, Int, Int>.new()
+  for key in 0..100 { queue.add(key, 1, key) }
+  queue.change_key(0, 100)
+  queue.change_key(99, 0)
+  queue.change_key(100, 99)
+
+  first_three = queue.first_entries(3).map(entry => (copy entry.key, copy entry.payload))
+  expect first_three == [(99, 0), (1, 1), (2, 2)]
+  expect queue.place_in_line(0) == 99 and not queue.has(100)
+}
+
 test "a key that isn't there can't be changed, and changing one to itself does nothing" {
   var desk = five_waiting()
   expect desk.change_key("Zed", each("Fay", "Zed", "Ada")) fails :unknown_key

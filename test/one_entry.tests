@@ -1,5 +1,6 @@
 // The calls on one entry, on small examples, using only what a user of the package can see.
 import keyedqueue { Entry, KeyedQueue, Refusal }
+import ./helpers/beds { Bed, released }
 import ./helpers/queues { desk_of, names, take_all }
 
 test "an empty queue has nothing to peek at or take" {
@@ -111,6 +112,48 @@ test "NaN is refused, even inside a tuple" {
   expect queue.add_or_update(each("a", "b"), (1, 0.0 / 0.0), ()) fails :unordered_priority
   expect (try queue.pop()).priority == (1, 2.5)
   expect queue.is_empty()
+}
+
+test "NaN is the reason for a refusal, even if the key is a duplicate or isn't there" {
+  var queue = KeyedQueue<Text, F64, ()>.new()
+  queue.add("Ada", 1.0, ())
+  expect queue.add("Ada", 0.0 / 0.0, ()) fails :unordered_priority
+  expect queue.reprioritise("Zed", 0.0 / 0.0) fails :unordered_priority
+  expect take_all(edit queue) == [Entry<Text, F64, ()> { key: "Ada", priority: 1.0, payload: () }]
+}
+
+test "lists of floats are ordered item by item, and one that holds NaN is refused" {
+  var queue = KeyedQueue<Text, List<F64>, ()>.new()
+  queue.add("Ada", [0.0, 1.0], ())
+  queue.add("Ben", [0.0], ())
+  queue.add("Cho", [-0.0], ())
+  queue.add("Dev", [], ())
+  expect queue.add("Eve", [5.0, 0.0 / 0.0], ()) fails :unordered_priority
+  expect queue.first_entries(9).map(entry => copy entry.key) == ["Dev", "Ben", "Cho", "Ada"]
+  expect names(take_all(edit queue)) == "Dev Ben Cho Ada"
+}
+
+test "a copy and its original don't see each other's changes" {
+  var original = desk_of([("Ada", 2), ("Ben", 1), ("Cho", 2)]), copied = copy original
+  _ = copied.pop()
+  copied.change_key("Ada", "Zoe")
+  copied.add("Ben", 2, "new")
+  original.reprioritise("Cho", 0)
+  expect names(take_all(edit original)) == "Cho Ben Ada"
+  expect names(take_all(edit copied)) == "Zoe Cho Ben"
+}
+
+test "a payload is cleaned up once, when it's refused, replaced or dropped with the queue" {
+  var queue = KeyedQueue<Text, Int, Bed>.new()
+  queue.add("Ada", 1, Bed("A"))
+  expect queue.add("Ada", 1, Bed("B")) fails :duplicate_key
+  expect released() == "B"
+
+  queue.add_or_update("Ada", 1, Bed("C"))
+  expect released() == "B A"
+
+  _ = take queue
+  expect released() == "B A C"
 }
 
 data Urgency { level: Int, ward: Text }
