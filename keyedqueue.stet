@@ -3,7 +3,7 @@
 
 pub module
 
-import ./rank { Rank, order_is_strict_and_weak, two_priorities_compare }
+import ./rank { Rank, comes_before, order_is_strict_and_weak, two_priorities_compare }
 import ./ranking { Ranking, arrivals_ran_out, max_entries }
 
 part proofs/keyedqueue
@@ -375,8 +375,7 @@ pub fn KeyedQueue.reprioritise_all(edit self, new_priority: fn(EntryView<K, P, V
 data Leaver<K, P: Ordered, V> { entry: Entry<K, P, V>, arrival: Int }
 
 inline fn Leaver.comes_before(self, other: Leaver<K, P, V>) -> Bool {
-  @entry.priority < other.entry.priority
-    or (@entry.priority == other.entry.priority and @arrival < other.arrival)
+  comes_before(@entry.priority, @arrival, other.entry.priority, other.arrival)
 }
 
 // Takes out the entry at each position where `leaves` is true.

@@ -1,4 +1,20 @@
+// The order that entries leave in, and the ranks that it compares.
+
 part proofs/rank
+
+// The lower priority comes first, and of equal priorities the earlier arrival.
+//
+// It takes each part by itself, since ranks are kept in several shapes. Only two places write it
+// out again, both for speed, and each is proved to give the same answer: `RankRows.comes_before`,
+// and `find_firsts` in rank_stack.stet.
+pub inline fn comes_before<P: Ordered>(
+  priority: P,
+  arrival: Int,
+  other_priority: P,
+  other_arrival: Int,
+) -> Bool {
+  priority < other_priority or (priority == other_priority and arrival < other_arrival)
+}
 
 // What decides an entry's turn to leave. No two entries have the same arrival.
 pub data Rank<P: Ordered + Owned> { priority: P, arrival: Int }
@@ -6,14 +22,14 @@ pub data Rank<P: Ordered + Owned> { priority: P, arrival: Int }
 pub inline fn Rank.comes_before(self, other: Rank<P>) -> Bool {
   claim result == @precedes(other)
 
-  @priority < other.priority or (@priority == other.priority and @arrival < other.arrival)
+  comes_before(@priority, @arrival, other.priority, other.arrival)
 }
 
 // A rank and its position in a list. The priority is borrowed, since it may be costly to copy.
 pub data RankView<P: Ordered + Owned> { priority: read P, arrival: Int, at: u32 }
 
 pub inline fn RankView.comes_before(self, other: RankView<P>) -> Bool {
-  @priority < other.priority or (@priority == other.priority and @arrival < other.arrival)
+  comes_before(@priority, @arrival, other.priority, other.arrival)
 }
 
 // The claims about order, in every module, are written in these terms. They don't call

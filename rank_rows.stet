@@ -60,7 +60,8 @@ pub fn RankRows.pop_row(edit self, edit ranks: List<Rank<P>>) {
   ranks.reverse()
 }
 
-// This reads the arrival only for a tie, which usually saves a wait for memory.
+// This is a copy of `comes_before` in rank.stet, for speed. It reads the arrival only for a tie,
+// which usually saves a wait for memory.
 pub inline fn RankRows.comes_before(self, at: Int, other: Rank<P>) -> Bool {
   claim if 0 <= at < @priorities.size == @arrivals.size { result == @rank_at(at).precedes(other) }
 

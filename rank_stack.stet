@@ -87,6 +87,7 @@ fn find_firsts<P: Ordered + Owned>(ranks: [Rank<P>], edit firsts: [u8], start: I
     invariant first == firsts[at - 1]
     invariant identical(priority, ranks[first].priority) and arrival == ranks[first].arrival
 
+    // This is a copy of `comes_before` in rank.stet, for speed. Its `|` and `&` don't branch.
     rank = ranks[at]
     wins = (rank.priority < priority) | ((rank.priority == priority) & (rank.arrival < arrival))
     prove wins == rank.precedes(ranks[first]) by { priority_goes_first(rank, ranks[first]) }
