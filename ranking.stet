@@ -34,6 +34,10 @@ const max_ungrouped = group_size + 4
 // A position within a group.
 type Member = u8 where it <= last_member
 
+// Where an entry's rank is kept: at a place in the stack of ungrouped entries, in its group's node
+// if it's the leader, or else at a place in the rows.
+type Home = stack(Int) | node(u32) | row(Int)
+
 pub type Ranking<P: Ordered + Owned> {
   // Each of these three has one node, row or item for each group.
   heap: PairingHeap<P>,
@@ -68,7 +72,7 @@ pub fn Ranking.new() -> Ranking<P> {
 // Returns the position of the entry that comes before all the others.
 pub inline fn Ranking.first(self) -> u32? {
   claim never panics
-  claim if result is some(at) { @is_first(at) } else { @size() == 0 }
+  claim if result is some(at) { @is_ahead_of_all(at) } else { @size() == 0 }
 
   group = @heap.first()
 
@@ -76,7 +80,7 @@ pub inline fn Ranking.first(self) -> u32? {
   proof if group is some(top) { first_node_precedes_the_groups(@layout(), top) }
   if @ungrouped.first() is some(at) {
     if group is not some(top) or @ungrouped.ranks[at].comes_before(@heap.ranks[top]) {
-      return u32(@leaders.size * group_size + at)
+      return u32(@grouped_count() + at)
     }
   }
 
@@ -84,31 +88,36 @@ pub inline fn Ranking.first(self) -> u32? {
 }
 
 pub inline fn Ranking.priority_at(self, at: u32) -> read P {
-  group = at / group_size
-  if group >= @leaders.size {
-    return @ungrouped.ranks[at - @leaders.size * group_size].priority
+  match @home_of(at) {
+    :stack(place) => @ungrouped.ranks[place].priority
+    :node(group) => @heap.ranks[group].priority
+    :row(place) => @rows.priorities[place]
   }
-
-  member = at % group_size
-  leader = @leaders[group]
-  if member == leader { return @heap.ranks[group].priority }
-  @rows.priorities[place_in_rows(group, member, leader)]
 }
-
-// The position after the last entry.
-inline fn Ranking.end(self) -> u32 { u32(@leaders.size * group_size + @ungrouped.ranks.size) }
 
 pub inline fn Ranking.arrival_at(self, at: u32) -> Int {
-  group = at / group_size
-  if group >= @leaders.size {
-    return @ungrouped.ranks[at - @leaders.size * group_size].arrival
+  match @home_of(at) {
+    :stack(place) => @ungrouped.ranks[place].arrival
+    :node(group) => @heap.ranks[group].arrival
+    :row(place) => @rows.arrivals[place]
   }
+}
+
+inline fn Ranking.home_of(self, at: u32) -> Home {
+  group = at / group_size
+  if group >= @leaders.size { return :stack(at - @grouped_count()) }
 
   member = at % group_size
   leader = @leaders[group]
-  if member == leader { return @heap.ranks[group].arrival }
-  @rows.arrivals[place_in_rows(group, member, leader)]
+  if member == leader { return :node(group) }
+  :row(group * row_size + if member == last_member { Int(leader) } else { member })
 }
+
+// How many entries are in groups, which is also the position of the first that isn't.
+inline fn Ranking.grouped_count(self) -> Int { @leaders.size * group_size }
+
+// The position after the last entry.
+inline fn Ranking.end(self) -> u32 { u32(@grouped_count() + @ungrouped.ranks.size) }
 
 inline fn Ranking.leader_of(self, group: Int) -> u32 { u32(group * group_size + @leaders[group]) }
 
@@ -126,7 +135,7 @@ internal inline fn Ranking.push(edit self, take priority: P) {
 
   if @ungrouped.ranks.size == max_ungrouped { @make_group() }
   prove every at in 0..@ungrouped.ranks.size {
-    @ungrouped.ranks[at].arrival == @rank_at(@leaders.size * group_size + at).arrival
+    @ungrouped.ranks[at].arrival == @rank_at(@grouped_count() + at).arrival
   }
 
   @ungrouped.push_latest(Rank { priority, arrival: @next_arrival })
@@ -145,7 +154,7 @@ internal inline fn Ranking.set_priority(edit self, at: u32, take priority: P) {
     other == at or identical(@rank_at(other), (old self).rank_at(other))
   }
 
-  @update(at, edit priority, none)
+  @swap_priority(at, edit priority, none)
 }
 
 // Gives each entry the priority that's at its position in `priorities`.
@@ -166,13 +175,13 @@ internal fn Ranking.set_priorities(edit self, take priorities: List<P>) {
   for at in 0..@end() {
     invariant @is_partly_set(before, given, priorities, at, 0)
 
-    if leaders.get(at / group_size) != at { @update(at, edit priorities[at], none) }
+    if leaders.get(at / group_size) != at { @swap_priority(at, edit priorities[at], none) }
   }
 
   for group, at in leaders {
     invariant @is_partly_set(before, given, priorities, before.size(), group)
 
-    @update(at, edit priorities[at], none)
+    @swap_priority(at, edit priorities[at], none)
   }
 }
 
@@ -189,8 +198,8 @@ internal inline fn Ranking.remove(edit self, at: u32) -> P {
   if @ungrouped.ranks.is_empty() { @break_last_group() }
 
   var moving = @ungrouped.pop() else panic("a group that's broken up leaves its members")
-  if at != @leaders.size * group_size + @ungrouped.ranks.size {
-    @update(at, edit moving.priority, moving.arrival)
+  if at != @grouped_count() + @ungrouped.ranks.size {
+    @swap_priority(at, edit moving.priority, moving.arrival)
   }
 
   take moving.priority
@@ -212,60 +221,74 @@ internal fn Ranking.move_to_end(edit self, at: u32) {
   @ungrouped.push(Rank { priority, arrival })
 }
 
-// Swaps an entry's priority with `priority`, and sets its arrival if one is given. In a group, the
-// heap only has work to do if the entry was the leader or becomes it.
-inline fn Ranking.update(edit self, at: u32, edit priority: P, arrival: Int?) {
-  proved require at < @size() and priority == priority
-  proved require if arrival is some(given) {
-    given < @next_arrival and every other in 0..@size() { @rank_at(other).arrival != given }
-  }
-
+// Gives an entry `priority`, and leaves its old one there in exchange. If an arrival is given, the
+// entry gets that too.
+inline fn Ranking.swap_priority(edit self, at: u32, edit priority: P, arrival: Int?) {
+  proved require @can_swap(at, priority, arrival)
   claim never panics
-  claim at < @size() == (old self).size()
-  claim identical(priority, (old self).rank_at(at).priority)
-  claim identical(@rank_at(at).priority, old priority)
-  claim @rank_at(at).arrival == (arrival else (old self).rank_at(at).arrival)
-  claim every other in 0..@size() {
-    other == at or identical(@rank_at(other), (old self).rank_at(other))
+  claim @has_swapped(old self, at, old priority, priority, arrival)
+
+  match @home_of(at) {
+    :stack(place) => @swap_in_stack(at, place, edit priority, arrival)
+    :node(group) => @swap_in_node(at, group, edit priority, arrival)
+    :row(place) => @swap_in_row(at, place, edit priority, arrival)
   }
+}
+
+inline fn Ranking.swap_in_stack(edit self, at: u32, place: Int, edit priority: P, arrival: Int?) {
+  proved require @can_swap(at, priority, arrival) and @home_of(at) == :stack(place)
+  claim never panics
+  claim @has_swapped(old self, at, old priority, priority, arrival)
 
   spec before = @layout()
-  group = at / group_size
-  if group >= @leaders.size {
-    place = at - @leaders.size * group_size
-    @ungrouped.edit_from(place, (edit ranks) => {
-      swap(edit ranks[place].priority, edit priority)
-      if arrival is some(given) { ranks[place].arrival = given }
-    })
+  @ungrouped.edit_from(place, (edit ranks) => {
+    swap(edit ranks[place].priority, edit priority)
+    if arrival is some(given) { ranks[place].arrival = given }
+  })
 
-    proof keeps_one_order(@layout(), before, at)
-    return
-  }
+  proof keeps_one_order(@layout(), before, at)
+}
 
-  member = Member(at % group_size)
+// The entry is its group's leader, so any other member may now take its place.
+inline fn Ranking.swap_in_node(edit self, at: u32, group: u32, edit priority: P, arrival: Int?) {
+  proved require @can_swap(at, priority, arrival) and @home_of(at) == :node(group)
+  claim never panics
+  claim @has_swapped(old self, at, old priority, priority, arrival)
+
+  spec before = @layout()
+  spec changed = Rank { priority, arrival: arrival else before.rank_at(at).arrival }
   edit leader = @leaders[group]
-  if member == leader {
-    @heap.change_rank(group, (edit rank) => {
-      swap(edit rank.priority, edit priority)
-      if arrival is some(given) { rank.arrival = given }
-      exchange(edit @rows, group, leader, edit rank)
-      leader = choose_leader(edit @rows, group, edit rank)
-    })
+  @heap.change_rank(group, (edit rank) => {
+    swap(edit rank.priority, edit priority)
+    if arrival is some(given) { rank.arrival = given }
+    exchange(edit @rows, group, leader, edit rank)
+    leader = choose_leader(edit @rows, group, edit rank)
+  })
 
-    proof keeps_one_order(@layout(), before, at)
+  // Whichever member now leads, the new rank is still the entry's. This keeps the proof short.
+  prove identical(@layout().rank_at(at), changed)
+  proof keeps_one_order(@layout(), before, at)
 
-    // That group's row is likely to be the next one that's searched.
-    if @heap.first() is some(top) { @rows.prefetch(top) }
-    return
-  }
+  // That group's row is likely to be the next one that's searched.
+  if @heap.first() is some(top) { @rows.prefetch(top) }
+}
 
-  place = place_in_rows(group, member, leader)
+// The entry follows its leader, and the heap only has work to do if it now passes that leader.
+inline fn Ranking.swap_in_row(edit self, at: u32, place: Int, edit priority: P, arrival: Int?) {
+  proved require @can_swap(at, priority, arrival) and @home_of(at) == :row(place)
+  claim never panics
+  claim @has_swapped(old self, at, old priority, priority, arrival)
+
+  spec before = @layout()
   swap(edit @rows.priorities[place], edit priority)
   if arrival is some(given) { @rows.arrivals[place] = given }
 
   // If the entry is now ahead of its leader, it's ahead of the whole group.
+  group = at / group_size
   proof leads_or_follows(before, group, @rows.rank_at(place))
   if @rows.comes_before(place, @heap.ranks[group]) {
+    member = Member(at % group_size)
+    edit leader = @leaders[group]
     @heap.lower_rank(group, (edit rank) => {
       exchange(edit @rows, group, leader, edit rank)
       exchange(edit @rows, group, member, edit rank)
@@ -307,11 +330,6 @@ fn Ranking.break_last_group(edit self) {
   @ungrouped.push(rank)
 
   proof keeps_one_order(@layout(), before, -1)
-}
-
-// Where the rank of a member other than the leader is kept.
-inline fn place_in_rows(group: Int, member: Int, leader: Member) -> Int {
-  group * row_size + if member == last_member { Int(leader) } else { member }
 }
 
 // Given the last member's rank, swaps it for that of `member`. Doing so again swaps them back.
@@ -359,7 +377,7 @@ pub spec fn Ranking.rank_at(self, at: Int) -> Rank<P> {
 }
 
 // Whether the entry at `at` precedes all the others.
-pub spec fn Ranking.is_first(self, at: Int) -> Bool {
+pub spec fn Ranking.is_ahead_of_all(self, at: Int) -> Bool {
   0 <= at < @size()
     and every other in 0..@size() { other == at or @rank_at(at).precedes(@rank_at(other)) }
 }
@@ -367,4 +385,36 @@ pub spec fn Ranking.is_first(self, at: Int) -> Bool {
 spec fn Ranking.has_same_ranks(self, before: Ranking<P>) -> Bool {
   @size() == before.size()
     and every at in 0..@size() { identical(@rank_at(at), before.rank_at(at)) }
+}
+
+// Whether the entry at `at` can have this priority, which isn't NaN, and this arrival, which is an
+// earlier one that no entry has.
+spec fn Ranking.can_swap(self, at: Int, priority: P, arrival: Int?) -> Bool {
+  0 <= at < @size()
+    and priority == priority
+    and if arrival is some(given) {
+      given < @next_arrival and every other in 0..@size() { @rank_at(other).arrival != given }
+    } else {
+      true
+    }
+}
+
+// Whether the entry at `at` has swapped the priority `returned` for `given`, and has `arrival` if
+// there is one, and no other entry has changed, nor the number of groups.
+spec fn Ranking.has_swapped(
+  self,
+  before: Ranking<P>,
+  at: Int,
+  given: P,
+  returned: P,
+  arrival: Int?,
+) -> Bool {
+  0 <= at < @size() == before.size()
+    and @leaders.size == before.leaders.size
+    and identical(returned, before.rank_at(at).priority)
+    and identical(@rank_at(at).priority, given)
+    and @rank_at(at).arrival == (arrival else before.rank_at(at).arrival)
+    and every other in 0..@size() {
+      other == at or identical(@rank_at(other), before.rank_at(other))
+    }
 }

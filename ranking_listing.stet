@@ -60,7 +60,7 @@ fn Ranking.first_candidates(self) -> Heap<RankView<P>> {
     views.push(@view_at(@leader_of(group)))
   }
 
-  for ungrouped in u32(@leaders.size * group_size)..@end() {
+  for ungrouped in u32(@grouped_count())..@end() {
     invariant views.size <= ungrouped and every view in views { @has_view(view) }
     invariant every at in 0..@size() {
       times_in(views, at) == Int(at < ungrouped and @front_of(at) == at)
@@ -76,7 +76,7 @@ fn Ranking.first_candidates(self) -> Heap<RankView<P>> {
 // Adds the other members of a leader's group.
 fn Ranking.add_followers(self, edit candidates: Heap<RankView<P>>, leader: u32) {
   from self
-  proved require leader < @leaders.size * group_size and @is_heap_of_views(candidates.items())
+  proved require leader < @grouped_count() and @is_heap_of_views(candidates.items())
   claim never panics
   claim terminates
   claim @is_heap_of_views(candidates.items())
