@@ -1,12 +1,15 @@
 // A priority queue whose entries can be reprioritised or cancelled by key. The lowest priority
 // leaves first, and ties leave in the order that they arrived.
+//
+// This file has the public calls, and the terms that their claims are written in. Their machinery
+// is in keyedqueue_storage.stet and keyedqueue_many.stet.
 
 pub module
 
 import ./rank { Rank, comes_before, order_is_strict_and_weak, two_priorities_compare }
 import ./ranking { Ranking, arrivals_ran_out, max_entries }
 
-part proofs/keyedqueue
+part keyedqueue_many, keyedqueue_storage, proofs/keyedqueue
 
 // An entry that has left the queue.
 pub data Entry<K, P, V> { key: K, priority: P, payload: V }
@@ -370,123 +373,6 @@ pub fn KeyedQueue.reprioritise_all(edit self, new_priority: fn(EntryView<K, P, V
 
   @ranking.set_priorities(priorities)
 }
-
-// A cancelled entry, with the arrival that it had.
-data Leaver<K, P: Ordered, V> { entry: Entry<K, P, V>, arrival: Int }
-
-inline fn Leaver.comes_before(self, other: Leaver<K, P, V>) -> Bool {
-  comes_before(@entry.priority, @arrival, other.entry.priority, other.arrival)
-}
-
-// Takes out the entry at each position where `leaves` is true.
-fn KeyedQueue.remove_marked(edit self, leaves: [Bool]) -> List<Leaver<K, P, V>> {
-  from self
-  proved require leaves.size == @size()
-  spec before = old self
-
-  claim never panics
-  claim terminates
-  claim @has_lost_marked(before, leaves, 0, result)
-
-  // A removal moves the last entry into the gap, so going backwards only moves those that stay.
-  var leavers = List<Leaver<K, P, V>>()
-  for at in reverse 0..leaves.size {
-    invariant @has_lost_marked(before, leaves, at, leavers)
-    invariant at <= @size()
-      and every other in 0..at { @payloads.key_at(other) == before.payloads.key_at(other) }
-
-    if not leaves[at] { continue }
-    arrival = @ranking.arrival_at(u32(at))
-    leavers.push(Leaver { arrival, entry: @remove_at(u32(at)) })
-  }
-
-  leavers
-}
-
-fn entries_of<K, P: Ordered, V>(take leavers: List<Leaver<K, P, V>>) -> List<Entry<K, P, V>> {
-  claim never panics
-  claim identical(result, (old leavers).map(leaver => leaver.entry))
-
-  var entries = List<Entry<K, P, V>>()
-  entries.reserve(leavers.size)
-  for leaver in take leavers { entries.push(take leaver.entry) }
-  entries
-}
-
-// Returns the user's answer for each position. It asks by arrival, since a restored queue has its
-// entries at other positions. Nothing changes until all of the answers are in, so a function that
-// panics leaves the queue whole.
-inline fn KeyedQueue.ask_about_each<K, P, V, Answer: Owned>(
-  self,
-  ask: fn(EntryView<K, P, V>) -> Answer,
-) -> List<Answer> {
-  positions = @ranking.positions_by_arrival()
-  var answers = List<Answer?>.filled_by(positions.size, _ => none)
-  for done, at in positions {
-    invariant answers.size == @size()
-      and every asked in positions[..done] { identical(answers[asked], some(ask(@view_at(asked)))) }
-
-    answers[at] = some(ask(@view_at(at)))
-  }
-
-  // Every position was listed, so each has its answer.
-  prove every at in 0..@size() { identical(answers[at], some(ask(@view_at(u32(at))))) }
-  values_of(answers)
-}
-
-fn values_of<T: Owned>(take answers: List<T?>) -> List<T> {
-  require answers.all(answer => answer is not none)
-  claim never panics
-  claim result.size == (old answers).size
-  claim every at in 0..result.size { identical(some(result[at]), (old answers)[at]) }
-
-  var values = List<T>()
-  values.reserve(answers.size)
-  for answer in take answers { values.push(answer else panic("none is missing")) }
-
-  values
-}
-
-fn KeyedQueue.position(self, key: K) -> u32? { u32(try @payloads.position(key)) }
-
-inline fn KeyedQueue.remove_at(edit self, at: u32) -> Entry<K, P, V> {
-  proved require at < @payloads.size
-  claim result.key == (old @payloads).key_at(at) and @has_lost_only(result, old self)
-  claim every other in 0..at { @payloads.key_at(other) == (old @payloads).key_at(other) }
-
-  // In this order, the key comes from memory while the heap works, and the next row while the Map
-  // does.
-  key = copy @payloads.key_at(at)
-  priority = @ranking.remove(at)
-  payload = @payloads.swap_remove(key) else panic("a key that was just read is in the map")
-  Entry { key, priority, payload }
-}
-
-fn KeyedQueue.view_at(self, at: u32) -> EntryView<K, P, V> {
-  EntryView {
-    key: @payloads.key_at(at),
-    priority: @ranking.priority_at(at),
-    payload: @payloads.value_at(at),
-  }
-}
-
-// A Map's table doubles at each power of two, and slows down as it gets close to one. This has a
-// large one double three quarters of the way there.
-inline fn grow_early<K: Key, V>(edit map: Map<K, V>) {
-  if map.size % (3 * 1024) == 0 and (map.size / 3).is_power_of_two() {
-    map.reserve(room_to_add(map.size))
-  }
-}
-
-// Asking for more room than a Map can have would stop the program before the queue was full.
-fn room_to_add(size: Size) -> Int {
-  claim size + result < 1 << 32
-
-  min(size / 2, max_entries - size)
-}
-
-expect room_to_add(3 << 10) == 3 << 9
-expect room_to_add(3 << 30) == (1 << 30) - 1
 
 // A NaN is neither before nor after anything, so in the heap it would put other entries out of
 // order too. It's the only ordered value that doesn't equal itself.
