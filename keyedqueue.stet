@@ -327,20 +327,20 @@ pub fn KeyedQueue.cancel_where(
     every earlier in 0..later { before.leaves_before(result[earlier].key, result[later].key) }
   }
 
-  leaves = @ask_about_each(matches)
+  is_match = @ask_about_each(matches)
   prove every at in 0..@payloads.size {
-    before.get(@payloads.key_at(at)) is some(view) and leaves[at] == matches(view)
+    before.get(@payloads.key_at(at)) is some(view) and is_match[at] == matches(view)
   }
 
   prove every key: K {
-    (before.get(key) is some(view) and matches(view)) == before.is_marked(key, leaves, 0)
+    (before.get(key) is some(view) and matches(view)) == before.is_match_from(key, is_match, 0)
   }
 
-  var leavers = @remove_marked(leaves)
-  proof leavers_can_be_ordered(before, leavers)
-  leavers.sort_with(Leaver.comes_before)
-  proof sorted_leavers_are_in_line(before, leavers)
-  entries_of(leavers)
+  var matched = @remove_matches(is_match)
+  proof matches_can_be_ordered(before, matched)
+  matched.sort_with(Match.comes_before)
+  proof sorted_matches_are_in_line(before, matched)
+  entries_of(matched)
 }
 
 // Gives each entry the priority that `new_priority` returns for it, in the time of a sort. Entries

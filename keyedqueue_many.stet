@@ -23,6 +23,9 @@ inline fn KeyedQueue.ask_about_each<K, P, V, Answer: Owned>(
   values_of(answers)
 }
 
+// The `require` means that the panic below is never reached, but an optional can't be opened
+// without an `else`. Don't drop the `require` either: without it, the proof that `cancel_where`
+// never panics took five minutes longer.
 fn values_of<T: Owned>(take answers: List<T?>) -> List<T> {
   require answers.all(answer => answer is not none)
   claim never panics
@@ -36,44 +39,44 @@ fn values_of<T: Owned>(take answers: List<T?>) -> List<T> {
   values
 }
 
-// A cancelled entry, with the arrival that it had.
-data Leaver<K, P: Ordered, V> { entry: Entry<K, P, V>, arrival: Int }
+// An entry that matched and was taken out, with the arrival that it had.
+data Match<K, P: Ordered, V> { entry: Entry<K, P, V>, arrival: Int }
 
-inline fn Leaver.comes_before(self, other: Leaver<K, P, V>) -> Bool {
+inline fn Match.comes_before(self, other: Match<K, P, V>) -> Bool {
   comes_before(@entry.priority, @arrival, other.entry.priority, other.arrival)
 }
 
-// Takes out the entry at each position where `leaves` is true.
-fn KeyedQueue.remove_marked(edit self, leaves: [Bool]) -> List<Leaver<K, P, V>> {
+// Takes out the entry at each position where `is_match` is true.
+fn KeyedQueue.remove_matches(edit self, is_match: [Bool]) -> List<Match<K, P, V>> {
   from self
-  proved require leaves.size == @size()
+  proved require is_match.size == @size()
   spec before = old self
 
   claim never panics
   claim terminates
-  claim @has_lost_marked(before, leaves, 0, result)
+  claim @has_lost_matches(before, is_match, 0, result)
 
   // A removal moves the last entry into the gap, so going backwards only moves those that stay.
-  var leavers = List<Leaver<K, P, V>>()
-  for at in reverse 0..leaves.size {
-    invariant @has_lost_marked(before, leaves, at, leavers)
+  var matched = List<Match<K, P, V>>()
+  for at in reverse 0..is_match.size {
+    invariant @has_lost_matches(before, is_match, at, matched)
     invariant at <= @size()
       and every other in 0..at { @payloads.key_at(other) == before.payloads.key_at(other) }
 
-    if not leaves[at] { continue }
+    if not is_match[at] { continue }
     arrival = @ranking.arrival_at(u32(at))
-    leavers.push(Leaver { arrival, entry: @remove_at(u32(at)) })
+    matched.push(Match { arrival, entry: @remove_at(u32(at)) })
   }
 
-  leavers
+  matched
 }
 
-fn entries_of<K, P: Ordered, V>(take leavers: List<Leaver<K, P, V>>) -> List<Entry<K, P, V>> {
+fn entries_of<K, P: Ordered, V>(take matched: List<Match<K, P, V>>) -> List<Entry<K, P, V>> {
   claim never panics
-  claim identical(result, (old leavers).map(leaver => leaver.entry))
+  claim identical(result, (old matched).map(one => one.entry))
 
   var entries = List<Entry<K, P, V>>()
-  entries.reserve(leavers.size)
-  for leaver in take leavers { entries.push(take leaver.entry) }
+  entries.reserve(matched.size)
+  for one in take matched { entries.push(take one.entry) }
   entries
 }

@@ -2,56 +2,56 @@
 
 part of keyedqueue
 
-// Whether a key's position is `start` or later, and is one at which `leaves` is true.
-spec fn KeyedQueue.is_marked(self, key: K, leaves: [Bool], start: Int) -> Bool {
-  @payloads.position(key) is some(at) and start <= at < leaves.size and leaves[at]
+// Whether a key's position is `start` or later, and is one at which `is_match` is true.
+spec fn KeyedQueue.is_match_from(self, key: K, is_match: [Bool], start: Int) -> Bool {
+  @payloads.position(key) is some(at) and start <= at < is_match.size and is_match[at]
 }
 
-spec fn KeyedQueue.had(self, leaver: Leaver<K, P, V>) -> Bool {
-  @holds(leaver.entry.key, leaver.entry.priority, leaver.entry.payload)
-    and @stored(leaver.entry.key)?.arrival == leaver.arrival
+spec fn KeyedQueue.had(self, one: Match<K, P, V>) -> Bool {
+  @holds(one.entry.key, one.entry.priority, one.entry.payload)
+    and @stored(one.entry.key)?.arrival == one.arrival
 }
 
-spec fn KeyedQueue.had_all(self, leavers: [Leaver<K, P, V>]) -> Bool {
-  leavers.all_distinct(leaver => leaver.entry.key) and every leaver in leavers { @had(leaver) }
+spec fn KeyedQueue.had_all(self, matched: [Match<K, P, V>]) -> Bool {
+  matched.all_distinct(one => one.entry.key) and every one in matched { @had(one) }
 }
 
-// Whether the entries that were marked from `start` on have moved to `leavers`, and no others have.
-spec fn KeyedQueue.has_lost_marked(
+// Whether the entries that match from `start` on have moved to `matched`, and no others have.
+spec fn KeyedQueue.has_lost_matches(
   self,
   before: KeyedQueue<K, P, V>,
-  leaves: [Bool],
+  is_match: [Bool],
   start: Int,
-  leavers: [Leaver<K, P, V>],
+  matched: [Match<K, P, V>],
 ) -> Bool {
-  @size() == before.size() - leavers.size
+  @size() == before.size() - matched.size
     and @arrival_count() == before.arrival_count()
-    and before.had_all(leavers)
-    and (every leaver in leavers { before.is_marked(leaver.entry.key, leaves, start) })
+    and before.had_all(matched)
+    and (every one in matched { before.is_match_from(one.entry.key, is_match, start) })
     and every key: K {
-      if before.is_marked(key, leaves, start) {
-        @stored(key) is none and any leaver in leavers { leaver.entry.key == key }
+      if before.is_match_from(key, is_match, start) {
+        @stored(key) is none and any one in matched { one.entry.key == key }
       } else {
         identical(@stored(key), before.stored(key))
       }
     }
 }
 
-spec fn Leaver.rank<K, P: Ordered + Owned, V>(self) -> Rank<P> {
+spec fn Match.rank<K, P: Ordered + Owned, V>(self) -> Rank<P> {
   Rank { priority: @entry.priority, arrival: @arrival }
 }
 
-proof fn leavers_can_be_ordered<K: Key + Copy, P: Ordered + Owned, V>(
+proof fn matches_can_be_ordered<K: Key + Copy, P: Ordered + Owned, V>(
   queue: KeyedQueue<K, P, V>,
-  leavers: [Leaver<K, P, V>],
+  matched: [Match<K, P, V>],
 ) {
-  require queue.had_all(leavers)
-  claim is_strict_weak_order(leavers, Leaver.comes_before)
+  require queue.had_all(matched)
+  claim is_strict_weak_order(matched, Match.comes_before)
 
-  prove every leaver in leavers { leaver.entry.priority == leaver.entry.priority }
-  prove every a in leavers {
-    every b in leavers {
-      every c in leavers {
+  prove every one in matched { one.entry.priority == one.entry.priority }
+  prove every a in matched {
+    every b in matched {
+      every c in matched {
         not (a.comes_before(b) and b.comes_before(a))
           and (not a.comes_before(c) or a.comes_before(b) or b.comes_before(c))
       }
@@ -61,28 +61,28 @@ proof fn leavers_can_be_ordered<K: Key + Copy, P: Ordered + Owned, V>(
   }
 }
 
-// Sorting only says that no leaver comes before an earlier one. But no two of them tie.
-proof fn sorted_leavers_are_in_line<K: Key + Copy, P: Ordered + Owned, V>(
+// Sorting only says that no match comes before an earlier one. But no two of them tie.
+proof fn sorted_matches_are_in_line<K: Key + Copy, P: Ordered + Owned, V>(
   queue: KeyedQueue<K, P, V>,
-  leavers: [Leaver<K, P, V>],
+  matched: [Match<K, P, V>],
 ) {
-  require queue.had_all(leavers)
-  require every later in 0..leavers.size {
-    every earlier in 0..later { not leavers[later].comes_before(leavers[earlier]) }
+  require queue.had_all(matched)
+  require every later in 0..matched.size {
+    every earlier in 0..later { not matched[later].comes_before(matched[earlier]) }
   }
 
-  claim every later in 0..leavers.size {
+  claim every later in 0..matched.size {
     every earlier in 0..later {
-      queue.leaves_before(leavers[earlier].entry.key, leavers[later].entry.key)
+      queue.leaves_before(matched[earlier].entry.key, matched[later].entry.key)
     }
   }
 
-  prove every leaver in leavers { leaver.entry.priority == leaver.entry.priority }
-  prove every later in 0..leavers.size {
-    every earlier in 0..later { leavers[earlier].comes_before(leavers[later]) }
+  prove every one in matched { one.entry.priority == one.entry.priority }
+  prove every later in 0..matched.size {
+    every earlier in 0..later { matched[earlier].comes_before(matched[later]) }
   } by {
-    prove leavers[earlier].arrival != leavers[later].arrival
-    two_priorities_compare(leavers[earlier].entry.priority, leavers[later].entry.priority)
+    prove matched[earlier].arrival != matched[later].arrival
+    two_priorities_compare(matched[earlier].entry.priority, matched[later].entry.priority)
   }
 }
 
