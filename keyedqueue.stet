@@ -176,8 +176,7 @@ pub inline fn KeyedQueue.add(edit self, key: K, take priority: P, take payload: 
   // One lookup both finds a duplicate and adds a new key, which goes at the end.
   end = @payloads.size
   if @payloads.position_or_insert(key, payload) != end { fail :duplicate_key }
-  @ranking.push(priority)
-  grow_early(edit @payloads)
+  finish_adding(edit @payloads, edit @ranking, priority)
 }
 
 // Raises or lowers a key's priority, in amortised logarithmic time. The entry keeps its arrival, so
@@ -234,8 +233,7 @@ pub inline fn KeyedQueue.add_or_update(edit self, key: K, take priority: P, take
     @ranking.set_priority(at, priority)
   } else {
     @payloads[key] = payload
-    @ranking.push(priority)
-    grow_early(edit @payloads)
+    finish_adding(edit @payloads, edit @ranking, priority)
   }
 }
 

@@ -4,6 +4,19 @@ part of keyedqueue
 
 fn KeyedQueue.position(self, key: K) -> u32? { u32(try @payloads.position(key)) }
 
+// Ranks the key that was just added to the Map, as the latest arrival. It can't be a method, since
+// the two are out of step when it's called.
+inline fn finish_adding<K: Key, P: Ordered + Owned, V>(
+  edit payloads: Map<K, V>,
+  edit ranking: Ranking<P>,
+  take priority: P,
+) {
+  proved require payloads.size == ranking.size() + 1 and priority == priority
+
+  ranking.push(priority)
+  grow_early(edit payloads)
+}
+
 inline fn KeyedQueue.remove_at(edit self, at: u32) -> Entry<K, P, V> {
   proved require at < @payloads.size
   claim result.key == (old @payloads).key_at(at) and @has_lost_only(result, old self)
@@ -25,10 +38,13 @@ fn KeyedQueue.view_at(self, at: u32) -> EntryView<K, P, V> {
   }
 }
 
+// Three quarters of the way to 4,096 entries. A smaller Map is left to grow by itself.
+const first_early_growth = 4096 / 4 * 3
+
 // A Map's table doubles at each power of two, and slows down as it gets close to one. This has a
 // large one double three quarters of the way there.
 inline fn grow_early<K: Key, V>(edit map: Map<K, V>) {
-  if map.size % (3 * 1024) == 0 and (map.size / 3).is_power_of_two() {
+  if map.size % first_early_growth == 0 and (map.size / 3).is_power_of_two() {
     map.reserve(room_to_add(map.size))
   }
 }
