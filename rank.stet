@@ -4,9 +4,10 @@ part proofs/rank
 
 // The lower priority comes first, and of equal priorities the earlier arrival.
 //
-// It takes each part by itself, since ranks are kept in several shapes. Only two places write it
-// out again, both for speed, and each is proved to give the same answer: `RankRows.comes_before`,
-// and `find_firsts` in rank_stack.stet.
+// It takes each part by itself, since ranks are kept in several shapes. Two places write it out
+// again for speed: `RankRows.comes_before`, and `find_firsts` in rank_stack.stet. Two more take a
+// short cut to the same answer: `find_first` in rank_rows.stet, and `RankStack.push_latest`. All of
+// them are proved to agree with `Rank.precedes`, as this is.
 pub inline fn comes_before<P: Ordered>(
   priority: P,
   arrival: Int,
