@@ -76,11 +76,14 @@ proof fn one_of_two_leads<P: Ordered + Owned>(
     place == first or rows.rank_at(first).precedes(rows.rank_at(place))
   }
 
-  ranks = rows.row(group) + [rank]
+  // The row's own ranks are those at its places, so its first member precedes the rest of them.
   prove every place in group * row_size..(group + 1) * row_size {
     identical(rows.rank_at(place), rows.row(group)[place - group * row_size])
   }
 
+  ranks = rows.row(group) + [rank]
+
+  // That member and the rank can't tie, so one of them comes first.
   prove ranks[member].precedes(ranks[row_size]) or ranks[row_size].precedes(ranks[member])
 }
 

@@ -88,6 +88,8 @@ proof fn earliest_candidate_is_next<P: Ordered + Owned>(
   }
 
   leaders_are_ahead(ranking)
+
+  // No candidate is ahead of `next`, which is the least of them.
   prove every at in 0..ranking.size() {
     if times_in(views, at) > 0 { not ranking.is_ahead(at, next.at) }
   }
